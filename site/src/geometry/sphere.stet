@@ -1,0 +1,70 @@
+// Places, distances and areas on a globe. Lengths are in radii of the globe unless they say km.
+import vectors { Vec3, vec3 }
+
+// The invented world is the size of the Earth, so that its figures mean something to a reader.
+pub const radius_km = 6371.0
+
+// A direction from the globe's center. The y axis points to the North Pole, and z to 0°, 0°.
+pub type Vector = Vec3<F64>
+
+// Both are in degrees, and grow to the east and the north.
+pub data Place { longitude: F64, latitude: F64 }
+
+pub fn Place.new(longitude: F64, latitude: F64) -> Place { Place { longitude, latitude } }
+
+pub fn Place.under(vector: Vector) -> Place {
+  from_axis = (vector.x * vector.x + vector.z * vector.z).sqrt()
+  Place(vector.x.atan2(vector.z).to_degrees(), vector.y.atan2(from_axis).to_degrees())
+}
+
+pub fn Place.vector(self) -> Vector {
+  (east, north) = (@longitude.to_radians(), @latitude.to_radians())
+  vec3(north.cos() * east.sin(), north.sin(), north.cos() * east.cos())
+}
+
+pub fn Place.km_to(self, other: Place) -> F64 {
+  angle_between(@vector(), other.vector()) * radius_km
+}
+
+// The place that's `share` of the way to `goal` in longitude and in latitude, the short way round.
+pub fn Place.toward(self, goal: Place, share: F64) -> Place {
+  eastward = wrap_degrees(goal.longitude - @longitude)
+  northward = goal.latitude - @latitude
+  Place(wrap_degrees(@longitude + eastward * share), @latitude + northward * share)
+}
+
+// The same angle, from -180 up to 180.
+pub fn wrap_degrees(degrees: F64) -> F64 { (degrees + 180.0).floor_mod(360.0) - 180.0 }
+
+pub fn angle_between(a: Vector, b: Vector) -> F64 { a.cross(b).length().atan2(a.dot(b)) }
+
+// The area inside corners that are joined by shortest routes, and that fit in one hemisphere.
+pub fn area_inside(corners: [Vector]) -> F64 {
+  var total = 0.0
+  for i in 2..corners.size { total += signed_area(corners[0], corners[i - 1], corners[i]) }
+  total.abs()
+}
+
+// This is Van Oosterom and Strackee's formula for a triangle on a sphere.
+fn signed_area(a: Vector, b: Vector, c: Vector) -> F64 {
+  2.0 * a.dot(b.cross(c)).atan2(1.0 + a.dot(b) + b.dot(c) + c.dot(a))
+}
+
+pub fn square_km(area: F64) -> F64 { area * radius_km * radius_km }
+
+// The rotation of the globe that carries 0°, 0° to some place, and keeps north pointing north.
+pub type Frame { east: Vector, north: Vector, up: Vector }
+
+pub fn Frame.at(place: Place) -> Frame {
+  up = place.vector()
+  east = Place(place.longitude + 90.0, 0.0).vector()
+  Frame { east, north: up.cross(east), up }
+}
+
+pub fn Frame.to_world(self, local: Vector) -> Vector {
+  @east * local.x + @north * local.y + @up * local.z
+}
+
+pub fn Frame.to_local(self, world: Vector) -> Vector {
+  vec3(world.dot(@east), world.dot(@north), world.dot(@up))
+}
