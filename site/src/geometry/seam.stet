@@ -1,0 +1,160 @@
+// Splits lines and shapes where they cross the map's edge, at 180° east and west.
+//
+// A line is first followed round the globe without ever wrapping its longitude, so 181° comes after
+// 179°. Each 360° of that is a lap, and each lap is then moved onto the map. Positions are whole
+// numbers here, so that the splitting is exact and can be proved.
+
+pub const degree = 1_000_000
+pub const pole = 90 * degree
+pub const edge = 180 * degree
+const lap_width = 360 * degree
+
+// Nothing that's drawn jumps further than this, so nothing can streak across the map.
+pub const longest_step = 3 * degree
+
+// A longitude and a latitude, in millionths of a degree.
+pub data Mark { east: Int, north: Int }
+
+pub fn are_close(a: Mark, b: Mark) -> Bool {
+  (a.east - b.east).abs() <= longest_step and (a.north - b.north).abs() <= longest_step
+}
+
+// A part of a line or of a shape, which is ready to draw.
+pub type Piece { pub readonly marks: List<Mark> }
+  claim @marks.size > 0
+  claim every mark in @marks { -edge <= mark.east <= edge }
+  claim every i in 1..@marks.size { are_close(@marks[i - 1], @marks[i]) }
+
+pub fn Piece.end(self) -> Mark { @marks[@marks.size - 1] }
+
+// A line that hasn't been split. It has a mark wherever it crosses the edge.
+pub type Track { marks: List<Mark> }
+  claim @marks.size > 0
+  claim every i in 1..@marks.size { are_close(@marks[i - 1], @marks[i]) }
+  claim every i in 1..@marks.size { not straddles_edge(@marks[i - 1], @marks[i]) }
+
+// The lap that a step's western end is in. The map itself is lap 0.
+fn lap_of(a: Mark, b: Mark) -> Int { (min(a.east, b.east) + edge).floor_div(lap_width) }
+
+fn next_edge(a: Mark, b: Mark) -> Int { lap_of(a, b) * lap_width + edge }
+
+fn straddles_edge(a: Mark, b: Mark) -> Bool { max(a.east, b.east) > next_edge(a, b) }
+
+fn Mark.moved_back(self, laps: Int) -> Mark { Mark { ..self, east: @east - laps * lap_width } }
+
+pub fn Track.new(start: Mark) -> Track { Track { marks: [start] } }
+
+fn Track.end(self) -> Mark { @marks[@marks.size - 1] }
+
+// Goes on to `goal` the short way round, even if that's over the edge.
+pub fn Track.go_to(edit self, goal: Mark) {
+  claim @end().north == goal.north and (@end().east - goal.east).floor_mod(lap_width) == 0
+  claim (@end().east - (old @end()).east).abs() <= edge
+
+  from = @end()
+  eastward = (goal.east - from.east + edge).floor_mod(lap_width) - edge
+  @walk_to(Mark { ..goal, east: from.east + eastward })
+}
+
+// Goes straight on to `goal`, however far east or west that is.
+pub fn Track.walk_to(edit self, goal: Mark) {
+  claim @end() == goal
+
+  from = @end()
+  if not are_close(from, goal) {
+    @walk_to(Mark { east: (from.east + goal.east) / 2, north: (from.north + goal.north) / 2 })
+    @walk_to(goal)
+    return
+  }
+
+  if straddles_edge(from, goal) { @marks.push(crossing(from, goal)) }
+  @marks.push(goal)
+}
+
+fn crossing(a: Mark, b: Mark) -> Mark {
+  require straddles_edge(a, b)
+
+  claim result.east == next_edge(a, b)
+  claim min(a.north, b.north) <= result.north <= max(a.north, b.north)
+
+  east = next_edge(a, b)
+  (south, north) = if a.north <= b.north { (a, b) } else { (b, a) }
+  rise = share_of(north.north - south.north, (east - south.east).abs(), (a.east - b.east).abs())
+  Mark { east, north: south.north + rise }
+}
+
+fn share_of(amount: Int, part: Int, whole: Int) -> Int {
+  require amount >= 0, 0 <= part < whole
+
+  claim 0 <= result <= amount
+
+  amount * part / whole
+}
+
+// Whether a line that leaves the map at `exit` comes back on the other side at `entry`.
+spec fn are_opposite(exit: Mark, entry: Mark) -> Bool {
+  exit.east.abs() == edge and entry.east == -exit.east and entry.north == exit.north
+}
+
+// The track as lines to draw, with a break wherever it crosses the edge.
+pub fn Track.split_line(self) -> List<Piece> {
+  // No step is lost, and none is added.
+  claim result.sum(piece => piece.marks.size - 1) == @marks.size - 1
+
+  // The line breaks only at the edge, and goes on from the same latitude on the other side.
+  claim every i in 1..result.size { are_opposite(result[i - 1].end(), result[i].marks[0]) }
+
+  var pieces = List<Piece>(), from = 0
+  while from < @marks.size - 1 {
+    invariant if pieces.last() is some(last) {
+      from > 0
+        and last.end() == @marks[from].moved_back(@lap_after(from - 1))
+        and (from == @marks.size - 1 or @lap_after(from) != @lap_after(from - 1))
+    }
+
+    lap = @lap_after(from)
+    var to = from + 1
+    while to < @marks.size - 1 and @lap_after(to) == lap { to += 1 }
+    pieces.push(Piece { marks: @marks[from..to + 1].map(mark => mark.moved_back(lap)) })
+    from = to
+  }
+
+  pieces
+}
+
+fn Track.lap_after(self, index: Int) -> Int { lap_of(@marks[index], @marks[index + 1]) }
+
+// The inside of a closed track as shapes to fill, from west to east, with one for each lap.
+pub fn Track.split_shape(self) -> List<Piece> {
+  ring = @closed_through_pole()
+  var laps = Set<Int>()
+  for i in 0..ring.marks.size - 1 { laps.add(ring.lap_after(i)) }
+  laps.keys().sorted().map(lap => ring.part_in(lap))
+}
+
+// Whatever is outside the lap is pressed flat against the edge, where it covers nothing.
+fn Track.part_in(self, lap: Int) -> Piece {
+  claim result.marks.size == @marks.size
+  claim every i in 0..@marks.size {
+    (drawn, mark) = (result.marks[i], @marks[i])
+    east = mark.east - lap * lap_width
+    drawn.north == mark.north and drawn.east == max(-edge, min(east, edge))
+  }
+
+  marks = @marks.map(mark => Mark { ..mark, east: mark.moved_back(lap).east.clamp(-edge, edge) })
+  Piece { marks }
+}
+
+// A closed track that goes round a pole ends a whole lap from where it began.
+pub fn Track.circles_pole(self) -> Bool { @end().east != @marks[0].east }
+
+// Closes such a track along the top or the bottom of the map, whichever it comes nearer to.
+fn Track.closed_through_pole(self) -> Track {
+  if not @circles_pole() { return self }
+  (start, end) = (@marks[0], @end())
+  nearest = @marks.max_by(mark => mark.north.abs()) else start
+  north = if nearest.north > 0 { pole } else { -pole }
+  var ring = self
+  for goal in [Mark { ..end, north }, Mark { ..start, north }, start] { ring.walk_to(goal) }
+  ring
+}
