@@ -1,0 +1,99 @@
+// Traces lines and shapes on the globe into pieces that any of the maps can draw or measure.
+import ./projection { Projection }
+import ./seam { Mark, Piece, Track }
+import ./sphere { Place, Vector }
+
+// A shape's coast is kept apart from its inside, so that a cut at the edge isn't drawn as coast.
+pub data Figure { lines: List<Piece>, fills: List<Piece> = [], covers_pole: Bool = false }
+
+// Joins the stops by shortest routes. No two in a row may be at opposite ends of the globe.
+pub fn line(stops: [Vector]) -> Figure {
+  Figure { lines: trace_through(stops, seam.longest_step).split_line() }
+}
+
+// Joins the corners by shortest routes. A smaller `step` follows those more closely.
+pub fn shape(corners: [Vector], step: Int = seam.longest_step) -> Figure {
+  track = trace_through(corners + [corners[0]], step)
+  Figure {
+    lines: track.split_line(),
+    fills: track.split_shape(),
+    covers_pole: track.circles_pole(),
+  }
+}
+
+// Goes straight from place to place in longitude and latitude, as meridians and parallels do.
+pub fn along_grid(places: [Place]) -> Figure {
+  var track = Track(mark_at(places[0]))
+  for place in places[1..] { track.walk_to(mark_at(place)) }
+  Figure { lines: track.split_line() }
+}
+
+fn trace_through(stops: [Vector], step: Int) -> Track {
+  marked = stops.map(stop => Stop.at(stop))
+  var track = Track(marked[0].mark)
+  for i in 1..marked.size { follow(edit track, marked[i - 1], marked[i], step) }
+  track
+}
+
+type Stop { vector: Vector, mark: Mark }
+
+fn Stop.at(vector: Vector) -> Stop { Stop { vector, mark: mark_at(Place.under(vector)) } }
+
+// Longitude jumps at the map's edge and at a pole, however finely a route is divided. So the
+// dividing closes in on such a jump, and stops within a meter of it.
+const shortest_leg = 1e-7
+
+fn follow(edit track: Track, from: Stop, to: Stop, step: Int) {
+  gap = max((to.mark.east - from.mark.east).abs(), (to.mark.north - from.mark.north).abs())
+  if gap <= step or (to.vector - from.vector).length() < shortest_leg {
+    track.go_to(to.mark)
+    return
+  }
+
+  halfway = Stop.at((from.vector + to.vector).normalize() else panic("the stops are opposite"))
+  follow(edit track, from, halfway, step)
+  follow(edit track, halfway, to, step)
+}
+
+const marks_per_degree = F64(seam.degree)
+
+fn mark_at(place: Place) -> Mark {
+  Mark {
+    east: (place.longitude * marks_per_degree).round().to_int_clamped(-seam.edge, seam.edge),
+    north: (place.latitude * marks_per_degree).round().to_int_clamped(-seam.pole, seam.pole),
+  }
+}
+
+pub fn places_along(piece: Piece) -> List<Place> {
+  piece.marks.map(
+    mark => Place(F64(mark.east) / marks_per_degree, F64(mark.north) / marks_per_degree)
+  )
+}
+
+// The area that the figure covers on a map, counting any that runs off the top or the bottom.
+// It's none if there's no end to it.
+pub fn Figure.area_on(self, map: Projection) -> F64? {
+  if @covers_pole and map == :mercator { return none }
+  var total = 0.0
+  for piece in @fills {
+    places = places_along(piece)
+    points = places.map(place => map.point(place))
+    for i in 1..places.size {
+      total += points[i - 1].cross(points[i]) / 2.0
+      total += bulge(map, (places[i - 1], points[i - 1]), (places[i], points[i]))
+    }
+  }
+
+  total.abs()
+}
+
+// The signed area between a step's straight line on the map and the curve that it stands for.
+fn bulge(map: Projection, from: (Place, projection.Point), to: (Place, projection.Point)) -> F64 {
+  place = Place((from.0.longitude + to.0.longitude) / 2.0, (from.0.latitude + to.0.latitude) / 2.0)
+  point = map.point(place)
+  triangle = (point - from.1).cross(to.1 - from.1) / 2.0
+
+  // A gentle curve is close to a parabola, which Archimedes found to be 4/3 of its triangle.
+  if triangle.abs() < 1e-7 { return triangle * 4.0 / 3.0 }
+  triangle + bulge(map, from, (place, point)) + bulge(map, (place, point), to)
+}

@@ -1,0 +1,86 @@
+// An island's shape, apart from where it is.
+//
+// It's drawn on a square board that lies against the globe, and is cast onto the globe from the
+// center. A straight line on the board is then a shortest route on the globe, so a coast that
+// doesn't cross itself on one doesn't on the other.
+import vectors { vec3 }
+import ../geometry/sphere { Frame, Place, Vector }
+
+pub const board_size = 600
+
+// The scale at the middle of the board.
+pub const km_per_unit = 8.0
+
+// A smaller island would be a speck on a world map.
+pub const least_square_km = 100_000
+
+pub type Coordinate = Int where 0 <= it <= board_size
+
+// A spot on the board, from its top left corner.
+pub data Dot { x: Coordinate, y: Coordinate }
+
+pub type Flaw = too_few_corners | crosses_itself | too_small
+
+// The corners are around 0°, 0°, and the area is that on the globe.
+pub type Outline { pub readonly corners: List<Vector>, pub readonly area: F64 }
+  claim @corners.size >= 3
+
+pub fn Outline.new(dots: [Dot]) -> Outline {
+  claim if succeeds { result.corners.size == dots.size }
+
+  if dots.size < 3 { fail Flaw.too_few_corners }
+  if crosses_itself(dots) { fail Flaw.crosses_itself }
+  corners = dots.map(on_globe)
+  area = sphere.area_inside(corners)
+  if sphere.square_km(area) < F64(least_square_km) { fail Flaw.too_small }
+  frame = Frame.at(balance_point(corners))
+  Outline { corners: corners.map(corner => frame.to_local(corner)), area }
+}
+
+fn on_globe(dot: Dot) -> Vector {
+  (right, up) = (F64(dot.x - board_size / 2), F64(board_size / 2 - dot.y))
+  vec3(right * km_per_unit, up * km_per_unit, sphere.radius_km).normalize_or_zero()
+}
+
+fn balance_point(corners: [Vector]) -> Place {
+  var moment = vec3(0.0, 0.0, 0.0)
+  for i, from in corners {
+    to = corners[(i + 1) % corners.size]
+    moment += from.cross(to).normalize_or_zero() * sphere.angle_between(from, to)
+  }
+
+  // A coast that's drawn clockwise gives the opposite side of the globe.
+  Place.under(moment * moment.z.sign())
+}
+
+// Whether two sides of the closed coast meet, other than neighbors at their shared corner.
+fn crosses_itself(dots: [Dot]) -> Bool {
+  for later in 2..dots.size {
+    next = (later + 1) % dots.size
+    for earlier in 0..later - 1 {
+      if earlier == next { continue }
+      if sides_meet(dots[earlier], dots[earlier + 1], dots[later], dots[next]) { return true }
+    }
+  }
+
+  false
+}
+
+// Whether the side from `a` to `b` crosses or touches the side from `c` to `d`.
+pub fn sides_meet(a: Dot, b: Dot, c: Dot, d: Dot) -> Bool {
+  overlap(a.x, b.x, c.x, d.x)
+    and overlap(a.y, b.y, c.y, d.y)
+    and turn(a, b, c) * turn(a, b, d) <= 0
+    and turn(c, d, a) * turn(c, d, b) <= 0
+}
+
+fn overlap(a: Int, b: Int, c: Int, d: Int) -> Bool {
+  min(a, b) <= max(c, d) and min(c, d) <= max(a, b)
+}
+
+// Its sign says which side of the line from `a` to `b` has `c`, and it's 0 on the line.
+fn turn(a: Dot, b: Dot, c: Dot) -> Int { (b.x - a.x) * (c.y - a.y) - (b.y - a.y) * (c.x - a.x) }
+
+pub fn dots_at(pairs: [(Coordinate, Coordinate)]) -> List<Dot> {
+  pairs.map(((x, y)) => Dot { x, y })
+}
