@@ -21,13 +21,6 @@ pub fn shape(corners: [Vector], step: Int = seam.longest_step) -> Figure {
   }
 }
 
-// Goes straight from place to place in longitude and latitude, as meridians and parallels do.
-pub fn along_grid(places: [Place]) -> Figure {
-  var track = Track(mark_at(places[0]))
-  for place in places[1..] { track.walk_to(mark_at(place)) }
-  Figure { lines: track.split_line() }
-}
-
 fn trace_through(stops: [Vector], step: Int) -> Track {
   marked = stops.map(stop => Stop.at(stop))
   var track = Track(marked[0].mark)

@@ -68,3 +68,7 @@ pub fn Frame.to_world(self, local: Vector) -> Vector {
 pub fn Frame.to_local(self, world: Vector) -> Vector {
   vec3(world.dot(@east), world.dot(@north), world.dot(@up))
 }
+
+pub fn Frame.all_to_local(self, world: [Vector]) -> List<Vector> {
+  world.map(each => @to_local(each))
+}

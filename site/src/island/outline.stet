@@ -34,7 +34,7 @@ pub fn Outline.new(dots: [Dot]) -> Outline {
   area = sphere.area_inside(corners)
   if sphere.square_km(area) < F64(least_square_km) { fail Flaw.too_small }
   frame = Frame.at(balance_point(corners))
-  Outline { corners: corners.map(corner => frame.to_local(corner)), area }
+  Outline { corners: frame.all_to_local(corners), area }
 }
 
 fn on_globe(dot: Dot) -> Vector {

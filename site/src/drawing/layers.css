@@ -1,0 +1,18 @@
+path {
+  fill: none;
+  stroke-linecap: round;
+  stroke-linejoin: round;
+  vector-effect: non-scaling-stroke;
+}
+
+.sea { fill: var(--sea) }
+.coast { stroke: #51625f; stroke-width: 0.7 }
+.grid { stroke: #24505f38; stroke-width: 0.7 }
+.equator { stroke: #24505f80 }
+
+/* Each land has its own tint, as in a hand-colored atlas. */
+.hrimland, .farsouth { fill: #fbf9f1 }
+.solmara { fill: #efd594 }
+.norvane { fill: #cbd8a2 }
+.vespera { fill: #efcfb4 }
+.ombria { fill: #d9c9dc }

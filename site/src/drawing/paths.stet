@@ -1,0 +1,70 @@
+// Writes figures as SVG paths.
+import ../geometry/figure { Figure }
+import ../geometry/projection { Point }
+import ../geometry/sphere { Place }
+import ./surface { Surface }
+
+// The SVG units in one radius of the globe. With this many, whole numbers are fine enough, and
+// those are quick to write.
+pub const units = 10_000.0
+
+pub fn across(point: Point) -> Int { (point.x * units).round().to_int_clamped() }
+pub fn down(point: Point) -> Int { (-point.y * units).round().to_int_clamped() }
+
+pub fn view_box(reach: Point) -> Text {
+  "{across(-reach)} {down(reach)} {2 * across(reach)} {2 * down(-reach)}"
+}
+
+pub fn through(points: [Point]) -> Text {
+  var path = ""
+  for i, point in points {
+    path.add("{if i == 0 { "M" } else { "L" }}{across(point)} {down(point)}")
+  }
+
+  path
+}
+
+pub fn fills(figures: [Figure], on: Surface) -> Text {
+  var path = ""
+  for shape in figures {
+    for piece in shape.fills {
+      path.add(through(figure.places_along(piece).map(place => on.point(place))))
+    }
+  }
+
+  path
+}
+
+pub fn lines(figures: [Figure], on: Surface) -> Text {
+  var path = ""
+  for shape in figures {
+    for piece in shape.lines { path.add(visible_line(figure.places_along(piece), on)) }
+  }
+
+  path
+}
+
+// A hidden place beside one that shows is kept, so that the line goes right up to the rim.
+fn visible_line(places: [Place], on: Surface) -> Text {
+  shown = places.map(place => on.shows(place))
+  var path = "", run = List<Point>()
+  for i, place in places {
+    if shown[max(i - 1, 0)..min(i + 2, places.size)].has(true) {
+      run.push(on.point(place))
+    } else {
+      path.add(through(run))
+      run.clear()
+    }
+  }
+
+  path + through(run)
+}
+
+// The rim of the whole world.
+pub fn sea(on: Surface) -> Text { through(rim().map(place => on.point(place))) }
+
+fn rim() -> List<Place> {
+  side = List.filled_by(360, i => Place(180.0, F64(i) / 2.0 - 90.0))
+  top = List.filled_by(180, i => Place(180.0 - F64(i) * 2.0, 90.0))
+  side + top + (side + top).map(place => Place(-place.longitude, -place.latitude))
+}
