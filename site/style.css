@@ -18,3 +18,8 @@
 }
 
 body, main { background: var(--night); color: var(--paper) }
+html { scroll-padding: 0 }
+h1, h2, h3 { font-family: var(--font-heading); font-weight: 400; letter-spacing: -0.01em }
+h1, h2, h3, p, dl, dd { margin: 0 }
+
+.eyebrow { color: var(--faded); font-size: 0.75rem; letter-spacing: 0.12em; text-transform: uppercase }

@@ -1,13 +1,12 @@
 path {
-  fill: none;
   stroke-linecap: round;
   stroke-linejoin: round;
   vector-effect: non-scaling-stroke;
 }
 
 .sea { fill: var(--sea) }
-.coast { stroke: #51625f; stroke-width: 0.7 }
-.grid { stroke: #24505f38; stroke-width: 0.7 }
+.coast { fill: none; stroke: #51625f; stroke-width: 0.7 }
+.grid { fill: none; stroke: #24505f38; stroke-width: 0.7 }
 .equator { stroke: #24505f80 }
 
 /* Each land has its own tint, as in a hand-colored atlas. */
@@ -16,3 +15,11 @@ path {
 .norvane { fill: #cbd8a2 }
 .vespera { fill: #efcfb4 }
 .ombria { fill: #d9c9dc }
+
+text {
+  fill: var(--ink);
+  font-family: var(--font-heading);
+  font-style: italic;
+  text-anchor: middle;
+  dominant-baseline: middle;
+}

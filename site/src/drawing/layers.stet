@@ -1,4 +1,6 @@
 // The layers that make up a map. Each is drawn inside an <svg>.
+import ../geometry/sphere { Frame, Place }
+import ../world/lands { Land }
 import ../world/scenery { Scenery }
 import ./paths
 import ./surface { Surface }
@@ -11,4 +13,34 @@ pub view World(world: Scenery, on: Surface) {
   }
   <path class="grid" d={paths.lines(world.grid, on)}/>
   <path class="grid equator" d={paths.lines([world.equator], on)}/>
+}
+
+// `center` is the place that the world has been turned to, and `size` is in SVG units.
+pub view Names(on: Surface, center: Place, size: F64) {
+  for land in Land.all {
+    place = Place.under(Frame.at(center).to_local(Place(land.longitude, land.latitude).vector()))
+
+    // A name that's near the horizon would hang off the globe.
+    if not on.shows(Place(place.longitude.abs() + 32.0, place.latitude)) { continue }
+    point = on.point(place)
+    <text x={paths.across(point)} y={paths.down(point)} font-size={size}>{land.title}</text>
+  }
+}
+
+// Light and shadow, which make a globe look round.
+pub view Shading(on: Surface, strength: F64 = 1.0) {
+  <path d={paths.sea(on)} fill="url(#sunlight)" opacity={strength}/>
+}
+
+// The page draws this once, for every Shading to share.
+pub view Sunlight() {
+  <svg class="sr-only" aria-hidden="true">
+    <radialGradient id="sunlight" cx="0.4" cy="0.34" r="0.72">
+      <stop offset="0" stop-color="#fff" stop-opacity="0.28"/>
+      <stop offset="0.5" stop-color="#fff" stop-opacity="0"/>
+      <stop offset="0.5" stop-color="#06202f" stop-opacity="0"/>
+      <stop offset="0.75" stop-color="#06202f" stop-opacity="0.18"/>
+      <stop offset="1" stop-color="#06202f" stop-opacity="0.6"/>
+    </radialGradient>
+  </svg>
 }

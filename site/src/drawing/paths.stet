@@ -1,7 +1,9 @@
 // Writes figures as SVG paths.
+import vectors { vec2 }
 import ../geometry/figure { Figure }
 import ../geometry/projection { Point }
 import ../geometry/sphere { Place }
+import ./bounds { Bounds }
 import ./surface { Surface }
 
 // The SVG units in one radius of the globe. With this many, whole numbers are fine enough, and
@@ -11,8 +13,8 @@ pub const units = 10_000.0
 pub fn across(point: Point) -> Int { (point.x * units).round().to_int_clamped() }
 pub fn down(point: Point) -> Int { (-point.y * units).round().to_int_clamped() }
 
-pub fn view_box(reach: Point) -> Text {
-  "{across(-reach)} {down(reach)} {2 * across(reach)} {2 * down(-reach)}"
+pub fn view_box(reach: Point, center: Point = vec2(0.0, 0.0)) -> Text {
+  "{across(center - reach)} {down(center + reach)} {2 * across(reach)} {2 * down(-reach)}"
 }
 
 pub fn through(points: [Point]) -> Text {
@@ -62,6 +64,20 @@ fn visible_line(places: [Place], on: Surface) -> Text {
 
 // The rim of the whole world.
 pub fn sea(on: Surface) -> Text { through(rim().map(place => on.point(place))) }
+
+// The blank side of a curled sheet, where it shows past the printed side.
+pub fn underside(on: Surface) -> Text { sea(on) + through(paper_edge(on).reversed()) }
+
+// A view that just holds the whole surface.
+pub fn view_of(on: Surface) -> Text {
+  box = Bounds.around(rim().map(place => on.point(place)) + paper_edge(on))
+  view_box(box.reach(), center: box.center())
+}
+
+fn paper_edge(on: Surface) -> List<Point> {
+  :curled(sheet) = on else return []
+  rim().map(place => sheet.point(place))
+}
 
 fn rim() -> List<Place> {
   side = List.filled_by(360, i => Place(180.0, F64(i) / 2.0 - 90.0))

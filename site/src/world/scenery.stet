@@ -1,5 +1,8 @@
 // The parts of the world that every map shows, traced and ready to draw.
+import math
+import vectors { vec3 }
 import ../geometry/figure { Figure }
+import ../geometry/projection { Projection }
 import ../geometry/sphere { Frame, Place, Vector }
 import ./lands { Land }
 
@@ -26,6 +29,37 @@ pub fn centered_on(center: Place) -> Scenery {
 fn shapes_of(land: Land, frame: Frame) -> List<Figure> {
   own = @coasts.filter(coast => coast.land == land)
   own.map(coast => figure.shape(frame.all_to_local(coast.corners)))
+}
+
+pub fn true_area(land: Land) -> F64 {
+  math.sum_of(
+    @coasts.filter(coast => coast.land == land),
+    coast => sphere.area_inside(coast.corners),
+  )
+}
+
+pub fn area_on(land: Land, map: Projection) -> F64 {
+  math.sum_of(@fixed.lands[Int(land)].1, shape => shape.area_on(map) else F64.infinity())
+}
+
+// Circles that are all the same size on the globe, so that each map's stretching shows.
+pub fn test_circles(center: Place) -> List<Figure> {
+  frame = Frame.at(center)
+  @circles.map(corners => figure.shape(frame.all_to_local(corners)))
+}
+
+live circles = [-60.0, -30.0, 0.0, 30.0, 60.0].flat_map(latitude => {
+  List.filled_by(6, i => circle_at(Place(F64(i) * 60.0 - 150.0, latitude)))
+})
+
+pub const circle_km = 1200
+
+fn circle_at(center: Place) -> List<Vector> {
+  (frame, radius) = (Frame.at(center), F64(circle_km) / 2.0 / sphere.radius_km)
+  List.filled_by(30, i => {
+    angle = (F64(i) * 12.0).to_radians()
+    frame.to_world(vec3(angle.cos() * radius.sin(), angle.sin() * radius.sin(), radius.cos()))
+  })
 }
 
 // It stops just short of each pole, where it would have no longitude.

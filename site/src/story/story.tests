@@ -1,0 +1,62 @@
+import test_tabs { BrowserTab, css, open_blank_tab, open_tab, wait }
+
+with test_tabs
+
+fn scroll_chapters(tab: BrowserTab, count: F64) {
+  tab.scroll_by(css("#stage"), 0.0, count * tab.bounding_box(css("#globe")).height)
+  wait(50ms)
+}
+
+fn caption(tab: BrowserTab) -> Text { tab.texts(css("#stage-caption"))[0] }
+
+fn solmara(tab: BrowserTab) -> Text? { tab.attribute(css("#stage .solmara"), "d") }
+
+test "scrolling unrolls the globe into each map, which is labeled only once it has settled" {
+  tab = open_tab("/")
+  var captions: List<Text> = [caption(tab)], pictures = Set.of([solmara(tab)])
+  for _ in 0..12 {
+    scroll_chapters(tab, 0.5)
+    captions.push(caption(tab))
+    pictures.add(solmara(tab))
+  }
+
+  expect pictures.size == 13
+  expect captions == [
+    "The globe", "Unrolling…", "Plate carrée Keeps neither", "Between maps…",
+    "Mercator Keeps angles", "Between maps…", "Gall–Peters Keeps areas", "Between maps…",
+    "Mollweide Keeps areas", "Between maps…", "Winkel tripel Keeps neither", "Between maps…",
+    "Polar equidistant Keeps neither",
+  ]
+}
+
+test "Hrimland's share is true on just the maps that keep areas" {
+  shares = open_tab("/").texts(css(".bar b")).chunks(2).map(pair => pair.join(" to "))
+  expect shares == ["9% to 28%", "9% to 95%", "9% to 9%", "9% to 9%", "9% to 18%", "9% to 6%"]
+}
+
+test "a link to a chapter opens on its map" {
+  tab = open_tab("/#mollweide")
+  _ = tab.bounding_box(css("#stage"))
+  wait(200ms)
+  expect caption(tab) == "Mollweide Keeps areas"
+}
+
+test "the globe turns by itself until it's touched" {
+  tab = open_tab("/")
+  at_first = solmara(tab)
+  wait(100ms)
+  expect solmara(tab) != at_first
+  tab.click(css("#stage"))
+  touched = solmara(tab)
+  wait(100ms)
+  expect solmara(tab) == touched
+}
+
+test "the globe stays still for a reader who asks for less motion" {
+  tab = open_blank_tab()
+  tab.set_reduced_motion(true)
+  tab.visit("/")
+  at_first = solmara(tab)
+  wait(100ms)
+  expect solmara(tab) == at_first
+}
