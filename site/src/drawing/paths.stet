@@ -26,6 +26,9 @@ pub fn through(points: [Point]) -> Text {
   path
 }
 
+// A line of no length, which a round stroke draws as a dot of the same size on any map.
+pub fn dot(point: Point) -> Text { through([point, point]) }
+
 pub fn fills(figures: [Figure], on: Surface) -> Text {
   var path = ""
   for shape in figures {

@@ -63,6 +63,17 @@ pub fn places_along(piece: Piece) -> List<Place> {
   )
 }
 
+// The polar map's two sides are joined, so nothing is split there.
+pub fn Figure.is_split_on(self, map: Projection) -> Bool {
+  @lines.size > 1 and not @covers_pole and map != :polar
+}
+
+// Whether some of the figure is past the top or the bottom of the printed map.
+pub fn Figure.runs_off(self, map: Projection) -> Bool {
+  top = map.top_latitude() * marks_per_degree
+  (@lines + @fills).any(piece => piece.marks.any(mark => F64(mark.north).abs() > top))
+}
+
 // The area that the figure covers on a map, counting any that runs off the top or the bottom.
 // It's none if there's no end to it.
 pub fn Figure.area_on(self, map: Projection) -> F64? {

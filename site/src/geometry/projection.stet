@@ -93,6 +93,13 @@ pub fn Projection.place(self, point: Point) -> Place {
   }
 }
 
+// Whether the point is on the printed map.
+pub fn Projection.has(self, point: Point) -> Bool {
+  place = @place(point)
+  is_printed = place.longitude.abs() <= 180.0 and place.latitude.abs() <= @top_latitude()
+  is_printed and (@point(place) - point).length() < 0.001
+}
+
 fn from_radians(east: F64, north: F64) -> Place {
   Place(east.to_degrees().clamp(-240.0, 240.0), north.to_degrees().clamp(-90.0, 90.0))
 }

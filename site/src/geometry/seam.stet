@@ -154,7 +154,11 @@ fn Track.closed_through_pole(self) -> Track {
   (start, end) = (@marks[0], @end())
   nearest = @marks.max_by(mark => mark.north.abs()) else start
   north = if nearest.north > 0 { pole } else { -pole }
+
+  // A meridian can curve sharply as it reaches a pole, so it gets a mark just short of that.
+  almost = north - north / 128
   var ring = self
-  for goal in [Mark { ..end, north }, Mark { ..start, north }, start] { ring.walk_to(goal) }
+  for latitude in [almost, north] { ring.walk_to(Mark { ..end, north: latitude }) }
+  for latitude in [north, almost, start.north] { ring.walk_to(Mark { ..start, north: latitude }) }
   ring
 }

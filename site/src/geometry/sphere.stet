@@ -33,8 +33,11 @@ pub fn Place.toward(self, goal: Place, share: F64) -> Place {
   Place(wrap_degrees(@longitude + eastward * share), @latitude + northward * share)
 }
 
-// The same angle, from -180 up to 180.
-pub fn wrap_degrees(degrees: F64) -> F64 { (degrees + 180.0).floor_mod(360.0) - 180.0 }
+// The same angle, from -180 to 180. Both of those are left alone, so a slider can rest at either
+// end.
+pub fn wrap_degrees(degrees: F64) -> F64 {
+  if degrees.abs() <= 180.0 { degrees } else { (degrees + 180.0).floor_mod(360.0) - 180.0 }
+}
 
 pub fn angle_between(a: Vector, b: Vector) -> F64 { a.cross(b).length().atan2(a.dot(b)) }
 

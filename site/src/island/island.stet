@@ -16,6 +16,12 @@ pub fn Island.corners(self) -> List<Vector> {
   @outline.corners.map(corner => frame.to_world(corner))
 }
 
+// Whether a place is as near to the center as the furthest corner is.
+pub fn Island.is_within_reach(self, place: Place) -> Bool {
+  nearness = place.vector().dot(@center.vector())
+  @outline.corners.any(corner => corner.z <= nearness)
+}
+
 // The island comes round again if it goes over the map's edge, and stops if it reaches a pole.
 pub fn Island.move_to(edit self, place: Place) {
   claim identical(@outline, old @outline)

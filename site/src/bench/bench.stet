@@ -1,0 +1,52 @@
+// The layout that both experiments share: a column of controls, beside all six maps.
+import icons { Icon }
+import ../badge { Badge }
+import ../drawing/layers
+import ../drawing/paths
+import ../geometry/projection { Projection }
+import ../geometry/sphere { Place }
+import ../world/scenery
+import ./pad { Gesture, Pad }
+
+pub view Bench(id: HtmlName, title: Str, intro: view(), controls: view(), maps: view()) {
+  <section class="bench" id={id} aria-label={title}>
+    <header><h2>{title}</h2><p>intro()</p></header>
+    <div class="maps">maps()</div>
+    <div class="controls">controls()</div>
+  </section>
+}
+
+// `large` is the one map that's drawn large.
+pub view MapCard(
+  map: Projection,
+  edit large: Projection,
+  on.gesture: Gesture,
+  overlay: view(),
+  reading: view(),
+) {
+  <article class="map {map.name}" class.large={@large == map} aria-label={map.title} tabindex="-1">
+    <header>
+      <h3>{map.title}</h3>
+      <Badge map={map}/>
+      if @large != map {
+        <button class="ghost icon small" aria-label="Enlarge {map.title}" on.click={@large = map}>
+          <Icon name={icons.maximize_2}/>
+        </button>
+      }
+    </header>
+    <div class="picture">
+      <Pad ground={:map(map)} aria-label="{map.title} map" on.gesture={on.gesture(value)}>
+        <layers.World world={scenery.fixed} on={:flat(map)}/>
+        if @large == map {
+          <layers.Names
+            on={:flat(map)}
+            center={Place(0.0, 0.0)}
+            size={map.reach().length() * paths.units / 26.0}
+          />
+        }
+        overlay()
+      </Pad>
+    </div>
+    <footer>reading()</footer>
+  </article>
+}

@@ -1,0 +1,51 @@
+// The island's true figures, and the controls that choose and move it.
+import ../geometry/sphere { Place }
+import ../wording
+import ./ready_made { ReadyMade }
+import ./state
+
+pub view Controls() {
+  live center = state.current.center
+
+  <dl class="facts">
+    <div><dt>"True area"</dt><dd>{wording.area(state.current.true_area())}</dd></div>
+    <div><dt>"Corners"</dt><dd>"{state.current.corners().size}"</dd></div>
+  </dl>
+  <div class="choices" role="group" aria-label="Ready-made islands">
+    for shape in ReadyMade.all {
+      <button aria-pressed={state.choice == shape} on.click={state.choose(shape)}>
+        {shape.title}
+      </button>
+    }
+  </div>
+  <Slider
+    label="Latitude"
+    limit={90}
+    degrees={@center.latitude}
+    text={wording.latitude(@center.latitude)}
+    on.slide={state.move_to(Place { ..@center, latitude: value })}
+  />
+  <Slider
+    label="Longitude"
+    limit={180}
+    degrees={@center.longitude}
+    text={wording.longitude(@center.longitude)}
+    on.slide={state.move_to(Place { ..@center, longitude: value })}
+  />
+}
+
+view Slider(label: Str, limit: Int, degrees: F64, text: Str, on.slide: F64) {
+  <label class="slider">
+    <span>{label}</span>
+    <input
+      type="range"
+      aria-label={label}
+      aria-valuetext={text}
+      min={-limit}
+      max={limit}
+      value={degrees.round().to_int_clamped()}
+      on.input={on.slide(F64(value))}
+    />
+    <span class="position">{text}</span>
+  </label>
+}

@@ -1,0 +1,39 @@
+// The first experiment: one island, on every map at once.
+import ../bench/bench { Bench, MapCard }
+import ../bench/pad { Handle }
+import ../drawing/paths
+import ../drawing/surface { Surface }
+import ../geometry/figure { Figure }
+import ../geometry/projection { Projection }
+import ../geometry/sphere { Place }
+import ./controls { Controls }
+import ./reading { Reading }
+import ./state
+
+pub view IslandExperiment() {
+  var large = Projection.mercator
+
+  <Bench id="island" title="Slide an island">
+    view intro() {
+      "Drag it toward a pole on any map. Its true area never changes, so whatever else you see is the map’s doing."
+    }
+    view controls() { <Controls/> }
+    view maps() {
+      for survey in state.surveys {
+        <MapCard map={survey.map} large={edit @large} on.gesture={state.follow(value)}>
+          view overlay() {
+            <Shape traced={state.traced} center={state.current.center} on={:flat(survey.map)}/>
+          }
+          view reading() { <Reading survey={survey}/> }
+        </MapCard>
+      }
+    }
+  </Bench>
+}
+
+view Shape(traced: Figure, center: Place, on: Surface) {
+  <Handle at={on.point(center)}>
+    <path class="island" d={paths.fills([traced], on)}/>
+    <path class="shore" d={paths.lines([traced], on)}/>
+  </Handle>
+}

@@ -1,0 +1,111 @@
+import test_tabs { BrowserTab, css }
+import ../pointing { drag_on, inked_area, longest_jump, open_page, pad_of, point_to, spot, strokes }
+
+with test_tabs
+
+// The square island covers 5,563,744 km², which is this much of a globe of radius 1.
+const square_area = 0.137073
+
+fn square_at(longitude: Int, latitude: Int) -> BrowserTab {
+  tab = open_page()
+  tab.click("Square")
+  tab.type("Longitude", "{longitude}")
+  tab.type("Latitude", "{latitude}")
+  tab
+}
+
+fn position(tab: BrowserTab) -> Text { tab.texts(css(".position")).join(", ") }
+
+fn facts(tab: BrowserTab) -> List<Text> { tab.texts(css("#island .facts dd")) }
+
+test "at 60° north, each map gives its own apparent area, and the true one stays" {
+  tab = square_at(0, 60)
+  expect facts(tab) == ["5.56 million km²", "4"]
+  expect tab.texts(css(".apparent")) == [
+    "×2.04 looks like 11.4 million km²", "×4.33 looks like 24.1 million km²",
+    "×1.00 looks like 5.56 million km²", "×1.00 looks like 5.56 million km²",
+    "×1.25 looks like 6.95 million km²", "×1.05 looks like 5.84 million km²",
+  ]
+  expect tab.texts(css("#island .detail"))[..3]
+    == ["Angles off by up to 55°", "Angles are true", "Angles off by up to 69°"]
+}
+
+test "the island is drawn at the size that's printed, and never streaks" {
+  (longitude, latitude) = each((0, 60), (178, -35), (-180, 0), (100, 88), (-170, -84))
+  tab = square_at(longitude, latitude)
+  for map in Projection.all {
+    shapes = strokes(tab, "#island .{map.name} .pad .island")
+    for stroke in shapes + strokes(tab, "#island .{map.name} .pad .shore") {
+      expect longest_jump(stroke) < 0.5
+    }
+
+    printed = tab.texts(css(".{map.name} .apparent b"))[0].replace("×", "")
+    if map == :mercator and latitude.abs() > 80 {
+      expect printed == "∞"
+    } else {
+      expect (inked_area(shapes) / square_area / (printed.to_float() else 0.0)).is_near(1.0, 0.015)
+    }
+  }
+}
+
+test "an island on the edge is in two halves, except on the map that has no edge there" {
+  tab = square_at(180, 0)
+  expect tab.value("Longitude") == "180"
+  [east, west] = strokes(tab, "#island .gall_peters .pad .island") else panic("it isn't in two")
+  expect east.all(point => point.0 > 2.0) and west.all(point => point.0 < -2.0)
+  expect inked_area([east]).is_near(square_area / 2.0, 1e-4)
+  expect tab.texts(css("#island .detail")).map(text => text.ends_with("split"))
+    == [true, true, true, true, true, false]
+}
+
+test "the island can be dragged on every map" {
+  tab = square_at(0, 0)
+  for map in Projection.all {
+    drag_on(tab, "island", map, (0, 0), (40, 50))
+    expect position(tab) == "50° N, 40° E" and facts(tab) == ["5.56 million km²", "4"]
+    drag_on(tab, "island", map, (40, 50), (0, 0))
+    expect position(tab) == "0°, 0°"
+  }
+}
+
+test "the island is held by the spot that's pressed, and stays put once it's let go" {
+  tab = square_at(0, 0)
+  drag_on(tab, "island", :mercator, (8, -6), (58, 34))
+  point_to(tab, "island", :mercator, (-100, -20))
+  expect position(tab) == "40° N, 50° E"
+}
+
+test "a click on the sea calls the island over, and a drag takes it round the edge" {
+  tab = square_at(0, 0)
+  drag_on(tab, "island", :mercator, (150, -20), (150, -20))
+  expect position(tab) == "20° S, 150° E"
+  drag_on(tab, "island", :mercator, (150, -20), (200, -20))
+  expect position(tab) == "20° S, 160° W"
+}
+
+test "a click beside a map does nothing" {
+  tab = square_at(0, 0)
+  tab.point_at(pad_of("island", :mollweide), 26_000.0, 13_000.0)
+  tab.pointer_down()
+  tab.pointer_up()
+  expect position(tab) == "0°, 0°"
+}
+
+test "a finger's drag ignores a second finger, and is undone if it's interrupted" {
+  tab = square_at(0, 0)
+  (pad, (x, y)) = (pad_of("island", :mercator), spot(:mercator, 0, 60))
+  tab.finger_down(pad, 0.0, 0.0)
+  tab.finger_move(pad, x, y)
+  tab.finger_down(pad, 20_000.0, 10_000.0, finger: 2)
+  tab.finger_up(finger: 2)
+  expect position(tab) == "60° N, 0°"
+  tab.cancel_touch()
+  expect position(tab) == "0°, 0°"
+}
+
+test "any map can be the large one" {
+  tab = open_page()
+  expect tab.texts(css("#island .large h3")) == ["Mercator"]
+  tab.click(css("#island .polar button"))
+  expect tab.texts(css("#island .large h3")) == ["Polar equidistant"]
+}

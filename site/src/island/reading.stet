@@ -1,0 +1,32 @@
+// What's printed under each map about the island.
+import ../wording
+import ./state
+import ./survey { Survey }
+
+pub view Reading(survey: Survey) {
+  <div class="reading">
+    <div>
+      <p class="apparent">
+        if survey.growth is some(growth) {
+          // The area is worked out from the rounded growth, so that the two figures agree.
+          <b class.true={growth.round_to(2) == 1.0}>"×{wording.rounded(growth)}"</b>
+          " "
+          <span>"looks like {wording.area(growth.round_to(2) * state.current.true_area())}"</span>
+        } else {
+          <b>"×∞"</b> " " <span>"the pole is infinitely far"</span>
+        }
+      </p>
+      <p class="detail">{describe_angles(survey) + describe_cuts(survey)}</p>
+    </div>
+  </div>
+}
+
+fn describe_angles(survey: Survey) -> Text {
+  if survey.map.keeps == :angles { return "Angles are true" }
+  "Angles off by up to {survey.angle_error.ceil().to_fixed(0)}°"
+}
+
+fn describe_cuts(survey: Survey) -> Text {
+  if state.traced.runs_off(survey.map) { return " · counting what runs off the map" }
+  if state.traced.is_split_on(survey.map) { " · split" } else { "" }
+}

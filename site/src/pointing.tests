@@ -1,0 +1,62 @@
+// Helpers for page tests that point at maps and read their drawings back.
+import test_tabs { BrowserTab, css, open_tab }
+import ./drawing/paths
+import ./geometry/projection { Projection }
+import ./geometry/sphere { Place }
+
+// Opens the page, and stops the globe so that waiting is cheap.
+pub fn open_page() -> BrowserTab {
+  tab = open_tab("/")
+  tab.click(css("#stage"))
+  tab
+}
+
+pub fn pad_of(bench: Str, map: Projection) -> Text { css("#{bench} .{map.name} .pad") }
+
+pub fn spot(map: Projection, longitude: Int, latitude: Int) -> (F64, F64) {
+  point = map.point(Place(F64(longitude), F64(latitude)))
+  (F64(paths.across(point)), F64(paths.down(point)))
+}
+
+pub fn point_to(tab: BrowserTab, bench: Str, map: Projection, place: (Int, Int)) {
+  (x, y) = spot(map, place.0, place.1)
+  tab.point_at(pad_of(bench, map), x, y)
+}
+
+pub fn drag_on(tab: BrowserTab, bench: Str, map: Projection, from: (Int, Int), to: (Int, Int)) {
+  point_to(tab, bench, map, from)
+  tab.pointer_down()
+  point_to(tab, bench, map, to)
+  tab.pointer_up()
+}
+
+// Each unbroken stroke of a path, in radii of the globe and with y pointing up.
+pub fn strokes(tab: BrowserTab, selector: Str) -> List<List<(F64, F64)>> {
+  path = tab.attribute(css(selector), "d") else panic("it isn't a path")
+  path.split('M').list()[1..].map(stroke => stroke.split('L').list().map(read_point))
+}
+
+fn read_point(text: Str) -> (F64, F64) {
+  numbers = text.words().list().map(word => (word.to_float() else panic("no number")) / 10_000.0)
+  (numbers[0], -numbers[1])
+}
+
+pub fn longest_jump(stroke: [(F64, F64)]) -> F64 {
+  var longest = 0.0
+  for i in 1..stroke.size {
+    longest = max(longest, (stroke[i].0 - stroke[i - 1].0).hypot(stroke[i].1 - stroke[i - 1].1))
+  }
+
+  longest
+}
+
+pub fn inked_area(shapes: [List<(F64, F64)>]) -> F64 {
+  var twice = 0.0
+  for shape in shapes {
+    for i in 1..shape.size {
+      twice += shape[i - 1].0 * shape[i].1 - shape[i - 1].1 * shape[i].0
+    }
+  }
+
+  twice.abs() / 2.0
+}
