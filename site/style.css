@@ -31,7 +31,7 @@ h2, h3, dd, b { font-variant-numeric: lining-nums tabular-nums }
 .facts dt { color: var(--faded); font-size: 0.75rem }
 .facts dd { font: 1.6rem / 1.15 var(--font-heading) }
 .facts div + div { text-align: right }
-.choices { display: flex; flex-wrap: wrap; gap: 0.35rem }
+.choices { display: flex; flex-wrap: wrap; align-items: center; gap: 0.3rem }
 .choices button { flex: 1 1 auto; padding-inline: 0.5rem; border: 1px solid var(--rule); background: var(--panel); color: var(--paper); font-size: 0.8rem }
 .choices button:hover { border-color: var(--faded) }
 .choices button[aria-pressed="true"] { background: var(--paper); color: var(--night) }

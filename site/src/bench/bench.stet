@@ -8,10 +8,18 @@ import ../geometry/sphere { Place }
 import ../world/scenery
 import ./pad { Gesture, Pad }
 
-pub view Bench(id: HtmlName, title: Str, intro: view(), controls: view(), maps: view()) {
+pub view Bench(
+  id: HtmlName,
+  title: Str,
+  intro: view(),
+  globe: view(),
+  controls: view(),
+  maps: view(),
+) {
   <section class="bench" id={id} aria-label={title}>
     <header><h2>{title}</h2><p>intro()</p></header>
     <div class="maps">maps()</div>
+    globe()
     <div class="controls">controls()</div>
   </section>
 }

@@ -1,29 +1,35 @@
 // A picture of the world that turns a pointer's movements into places.
-import vectors { vec2 }
+import vectors { vec2, vec3 }
 import ../drawing/paths
 import ../geometry/projection { Point, Projection }
-import ../geometry/sphere { Place }
+import ../geometry/sphere { Frame, Place }
 
 // A press is followed by any number of drags, and then by a release or a cancel.
 pub type Gesture = press(Place) | drag(Place) | release(Place) | cancel
 
-pub type Ground = | map(Projection)
+pub type Ground = map(Projection) | globe(center: Place)
 
 fn Ground.reach(self) -> Point {
   match self {
     :map(map) => map.reach()
+    :globe(_) => vec2(1.0, 1.0)
   }
 }
 
 fn Ground.place(self, point: Point) -> Place {
   match self {
     :map(map) => map.place(point)
+    :globe(center) => {
+      height = max(1.0 - point.length_squared(), 0.0).sqrt()
+      Place.under(Frame.at(center).to_world(vec3(point.x, point.y, height)))
+    }
   }
 }
 
 fn Ground.has(self, point: Point) -> Bool {
   match self {
     :map(map) => map.has(point)
+    :globe(_) => point.length() <= 1.0
   }
 }
 

@@ -18,7 +18,7 @@ pub view World(world: Scenery, on: Surface) {
 // `center` is the place that the world has been turned to, and `size` is in SVG units.
 pub view Names(on: Surface, center: Place, size: F64) {
   for land in Land.all {
-    place = Place.under(Frame.at(center).to_local(Place(land.longitude, land.latitude).vector()))
+    place = Frame.at(center).local_place(Place(land.longitude, land.latitude))
 
     // A name that's near the horizon would hang off the globe.
     if not on.shows(Place(place.longitude.abs() + 32.0, place.latitude)) { continue }

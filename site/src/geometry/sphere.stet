@@ -33,6 +33,10 @@ pub fn Place.toward(self, goal: Place, share: F64) -> Place {
   Place(wrap_degrees(@longitude + eastward * share), @latitude + northward * share)
 }
 
+pub fn Place.is_almost(self, other: Place) -> Bool {
+  wrap_degrees(other.longitude - @longitude).abs() + (other.latitude - @latitude).abs() < 0.1
+}
+
 // The same angle, from -180 to 180. Both of those are left alone, so a slider can rest at either
 // end.
 pub fn wrap_degrees(degrees: F64) -> F64 {
@@ -71,6 +75,8 @@ pub fn Frame.to_world(self, local: Vector) -> Vector {
 pub fn Frame.to_local(self, world: Vector) -> Vector {
   vec3(world.dot(@east), world.dot(@north), world.dot(@up))
 }
+
+pub fn Frame.local_place(self, place: Place) -> Place { Place.under(@to_local(place.vector())) }
 
 pub fn Frame.all_to_local(self, world: [Vector]) -> List<Vector> {
   world.map(each => @to_local(each))

@@ -3,6 +3,7 @@ import ../geometry/sphere { Place }
 import ../wording
 import ./ready_made { ReadyMade }
 import ./state
+import ./voyages { Destination }
 
 pub view Controls() {
   live center = state.current.center
@@ -32,6 +33,12 @@ pub view Controls() {
     text={wording.longitude(@center.longitude)}
     on.slide={state.move_to(Place { ..@center, longitude: value })}
   />
+  <div class="choices" role="group" aria-label="Sail to">
+    <span>"Sail to"</span>
+    for destination in Destination.all {
+      <button on.click={state.sail_to(destination.from(@center))}>{destination.title}</button>
+    }
+  </div>
 }
 
 view Slider(label: Str, limit: Int, degrees: F64, text: Str, on.slide: F64) {

@@ -1,5 +1,6 @@
 // The first experiment: one island, on every map at once.
 import ../bench/bench { Bench, MapCard }
+import ../bench/globe { Globe }
 import ../bench/pad { Handle }
 import ../drawing/paths
 import ../drawing/surface { Surface }
@@ -16,6 +17,21 @@ pub view IslandExperiment() {
   <Bench id="island" title="Slide an island">
     view intro() {
       "Drag it toward a pole on any map. Its true area never changes, so whatever else you see is the map’s doing."
+    }
+    view globe() {
+      <Globe
+        focus={state.current.center}
+        label="The island as it truly is"
+        on.gesture={state.follow(value)}
+      >
+        view overlay(frame) {
+          <Shape
+            traced={figure.shape(frame.all_to_local(state.current.corners()))}
+            center={frame.local_place(state.current.center)}
+            on={surface.globe}
+          />
+        }
+      </Globe>
     }
     view controls() { <Controls/> }
     view maps() {

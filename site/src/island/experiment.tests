@@ -1,4 +1,4 @@
-import test_tabs { BrowserTab, css }
+import test_tabs { BrowserTab, css, wait }
 import ../pointing { drag_on, inked_area, longest_jump, open_page, pad_of, point_to, spot, strokes }
 
 with test_tabs
@@ -108,4 +108,53 @@ test "any map can be the large one" {
   expect tab.texts(css("#island .large h3")) == ["Mercator"]
   tab.click(css("#island .polar button"))
   expect tab.texts(css("#island .large h3")) == ["Polar equidistant"]
+}
+
+test "the island sails to each destination" {
+  tab = square_at(-30, 10)
+  tab.set_frame_rate(10)
+  for (button, arrival) in [
+    ("Arctic", "67° N, 30° W"), ("Pole", "90° N, 30° W"), ("Edge", "45° N, 180°"),
+    ("Equator", "0°, 180°"),
+  ] {
+    tab.click(button)
+    wait(3s)
+    expect position(tab) == arrival
+  }
+}
+
+test "a voyage ends when the reader takes over" {
+  tab = square_at(0, 0)
+  tab.set_frame_rate(10)
+  tab.click("Pole")
+  wait(1s)
+  point_to(tab, "island", :mercator, (90, -40))
+  tab.pointer_down()
+  caught_at = position(tab)
+  wait(2s)
+  expect position(tab) == caught_at and caught_at != "0°, 0°"
+}
+
+test "the globe follows the island, which looks the same there wherever it is" {
+  tab = square_at(170, each(0, 70, -90))
+  tab.set_frame_rate(10)
+  wait(1s)
+
+  // Each corner is 1,200 / √(6,371² + 2 × 1,200²) radii from the middle, both across and up.
+  coast = strokes(tab, "#island .globe .shore").flat_map(stroke => stroke)
+  for (x, y) in [(0.182, 0.182), (-0.182, 0.182), (0.182, -0.182), (-0.182, -0.182)] {
+    expect coast.any(point => (point.0 - x).hypot(point.1 - y) < 0.001)
+  }
+}
+
+test "the island can be dragged on the globe, which holds still meanwhile" {
+  tab = square_at(0, 0)
+  tab.set_frame_rate(10)
+  wait(1s)
+  tab.point_at(css("#island .globe .pad"), 0.0, 0.0)
+  tab.pointer_down()
+  tab.point_at(css("#island .globe .pad"), 0.0, -5000.0)
+  wait(1s)
+  tab.pointer_up()
+  expect position(tab) == "30° N, 0°"
 }

@@ -2,6 +2,7 @@
 import ../drawing/curl { Curl }
 import ../drawing/surface { Surface }
 import ../geometry/projection { Projection }
+import ../motion { eased }
 
 const globe_tilt = 0.4
 
@@ -28,9 +29,3 @@ fn unrolled(progress: F64) -> Curl {
 
 // How much is left of the globe's spin, which is undone as it opens so that every map is centered.
 pub fn spin_left(progress: F64) -> F64 { 1.0 - eased(progress, 0.02, 0.7) }
-
-// Goes smoothly from 0 to 1 as `value` goes from `start` to `end`.
-fn eased(value: F64, start: F64, end: F64) -> F64 {
-  share = ((value - start) / (end - start)).clamp(0.0, 1.0)
-  share * share * (3.0 - 2.0 * share)
-}

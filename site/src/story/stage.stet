@@ -3,6 +3,7 @@ import ../drawing/layers
 import ../drawing/paths
 import ../drawing/surface { Surface }
 import ../geometry/sphere { Place }
+import ../motion
 import ../world/scenery
 import ./plot
 
@@ -21,12 +22,8 @@ pub view Stage(progress: F64) {
   task turn_slowly {
     run while @is_globe and not @was_touched
 
-    if Window.matches_media("(prefers-reduced-motion: reduce)") { return }
-    var last_frame = await Window.next_frame()
-    loop {
-      now = await Window.next_frame()
-      turn(min(now - last_frame, 50.0) / 1000.0 * degrees_a_second)
-      last_frame = now
+    if not motion.is_reduced() {
+      await motion.each_frame(seconds => turn(seconds * degrees_a_second))
     }
   }
 

@@ -1,0 +1,30 @@
+// Trips that the island makes by itself, to the places where the maps are most interesting.
+import ../geometry/sphere { Place }
+import ../motion
+
+pub table Destination | title: Str {
+  equator             | "Equator"
+  arctic              | "Arctic"
+  pole                | "Pole"
+  edge                | "Edge"
+}
+
+pub fn Destination.from(self, start: Place) -> Place {
+  match self {
+    :equator => Place { ..start, latitude: 0.0 }
+    :arctic => Place { ..start, latitude: 67.0 }
+    :pole => Place { ..start, latitude: 90.0 }
+    // An island that's near a pole reaches the edge already, so there'd be nothing new to see.
+    :edge => Place(180.0, start.latitude.clamp(-45.0, 45.0))
+  }
+}
+
+const voyage_seconds = 2.0
+
+pub data Voyage { from: Place, goal: Place, elapsed: F64 = 0.0 }
+
+pub fn Voyage.is_over(self) -> Bool { @elapsed >= voyage_seconds }
+
+pub fn Voyage.position(self) -> Place {
+  @from.toward(@goal, motion.eased(@elapsed, 0.0, voyage_seconds))
+}
