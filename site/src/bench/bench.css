@@ -25,7 +25,7 @@ h2 { margin-bottom: 0.4rem; font-size: 2rem; line-height: 1.1 }
 .map { display: flex; flex-direction: column; gap: 0.4rem; padding: 0.4rem 0.7rem 0.6rem; border-radius: 0.6rem; outline: none; background: var(--panel) }
 .map header { position: relative; display: flex; flex-wrap: wrap; align-items: center; gap: 0.1rem 0.5rem; min-height: 1.6rem; padding-right: 1.2rem }
 .map header button { position: absolute; top: -0.1rem; right: -0.4rem; color: var(--faded) }
-.map footer { font-size: 0.76rem; line-height: 1.3 }
+.map footer { container-type: inline-size; font-size: 0.76rem; line-height: 1.3 }
 h3 { font-size: 1.05rem }
 
 .large { grid-area: 1 / 1 / 3 / 3; padding: 0.7rem 1rem 0.8rem }
@@ -33,6 +33,13 @@ h3 { font-size: 1.05rem }
 .large footer { font-size: 0.95rem }
 
 .picture { position: relative; flex: 1 }
+
+/* A square map leaves room for its reading at the side. */
+@media (min-width: 1041px) {
+  .large:is(.mercator, .polar) { display: grid; grid-template: auto 1fr / minmax(0, 1fr) 10.5rem; column-gap: 1rem }
+  .large:is(.mercator, .polar) header { grid-column: 1 / 3 }
+  .large:is(.mercator, .polar) footer { container-name: beside-map; align-self: center; font-size: 0.85rem }
+}
 
 @media (max-width: 1040px) {
   .bench {

@@ -16,7 +16,8 @@ pub view IslandExperiment() {
 
   <Bench id="island" title="Slide an island">
     view intro() {
-      "Drag it toward a pole on any map. Its true area never changes, so whatever else you see is the map’s doing."
+      "Drag it toward a pole on any map. The island never changes, so all that you see is the "
+      "map’s doing. In each close-up, the white outline is its true size and shape."
     }
     view globe() {
       <Globe

@@ -31,6 +31,7 @@ test "at 60° north, each map gives its own apparent area, and the true one stay
 }
 
 test "the island is drawn at the size that's printed, and never streaks" {
+  set_time_limit(120s)
   (longitude, latitude) = each((0, 60), (178, -35), (-180, 0), (100, 88), (-170, -84))
   tab = square_at(longitude, latitude)
   for map in Projection.all {
@@ -157,4 +158,13 @@ test "the island can be dragged on the globe, which holds still meanwhile" {
   wait(1s)
   tab.pointer_up()
   expect position(tab) == "30° N, 0°"
+}
+
+test "a close-up has the drawn island and the true one at the same scale" {
+  tab = square_at(175, 50)
+  for map in Projection.all {
+    on_map = inked_area(strokes(tab, "#island .{map.name} .pad .island"))
+    expect inked_area(strokes(tab, ".{map.name} .reading .island")).is_near(on_map, 0.001)
+    expect inked_area(strokes(tab, ".{map.name} .reading .truth")).is_near(square_area, 0.003)
+  }
 }

@@ -1,6 +1,26 @@
 /* The height is fixed, so that a longer reading never resizes a map in the middle of a drag. */
-.reading { display: flex; align-items: center; gap: 0.7em; height: 4.3em }
+.reading { display: flex; align-items: center; gap: 0.8em; height: 4.3em }
+
+svg { flex: none; width: 4.3em; height: 4.3em; padding: 0.3em; overflow: visible; border-radius: 0.35rem; background: var(--night) }
+.truth { fill: none; stroke: var(--paper); stroke-linejoin: round; vector-effect: non-scaling-stroke }
+
 b { color: var(--ember); font: 1.7em / 1 var(--font-heading) }
 b.true { color: var(--paper) }
-span { white-space: nowrap }
+span { display: inline-block }
 .detail { color: var(--faded) }
+
+@container beside-map (min-width: 0) {
+  .reading { flex-direction: column; align-items: stretch; height: 19rem }
+  svg { width: 100%; height: 10rem; padding: 0.8em }
+  b { display: block; font-size: 2.8em }
+}
+
+@media (max-width: 700px) {
+  .reading { align-items: start; gap: 0.5em; height: 4.6em }
+
+  @container (max-width: 14rem) {
+    .reading { position: relative; height: 7em }
+    svg { position: absolute; right: 0; height: 2.9em }
+    b { display: block; line-height: 1.75 }
+  }
+}

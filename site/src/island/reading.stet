@@ -1,10 +1,18 @@
 // What's printed under each map about the island.
+import ../drawing/paths
 import ../wording
+import ./close_up { CloseUp }
 import ./state
 import ./survey { Survey }
 
 pub view Reading(survey: Survey) {
+  live close = CloseUp(state.current, state.traced, survey.map)
+
   <div class="reading">
+    <svg viewBox={paths.view_box(@close.reach)} aria-hidden="true">
+      <path class="island" d={@close.apparent.map(piece => paths.through(piece)).join("")}/>
+      <path class="truth" d={paths.through(@close.truth + [@close.truth[0]])}/>
+    </svg>
     <div>
       <p class="apparent">
         if survey.growth is some(growth) {
@@ -13,7 +21,7 @@ pub view Reading(survey: Survey) {
           " "
           <span>"looks like {wording.area(growth.round_to(2) * state.current.true_area())}"</span>
         } else {
-          <b>"×∞"</b> " " <span>"the pole is infinitely far"</span>
+          <b>"×∞"</b> " " <span>"it would never end"</span>
         }
       </p>
       <p class="detail">{describe_angles(survey) + describe_cuts(survey)}</p>
@@ -27,6 +35,6 @@ fn describe_angles(survey: Survey) -> Text {
 }
 
 fn describe_cuts(survey: Survey) -> Text {
-  if state.traced.runs_off(survey.map) { return " · counting what runs off the map" }
+  if state.traced.runs_off(survey.map) { return " · runs off the map" }
   if state.traced.is_split_on(survey.map) { " · split" } else { "" }
 }
