@@ -126,7 +126,7 @@ fn Projection.search_for(self, point: Point) -> Place {
 
 // How the point moves for each radian of longitude, and for each radian of latitude.
 fn Projection.slopes(self, place: Place) -> (Point, Point) {
-  (longitude, latitude, nudge) = (place.longitude, place.latitude, 0.001)
+  (longitude, latitude, nudge) = (place.longitude, place.latitude, 4e-5)
   east = @point(Place(longitude + nudge, latitude)) - @point(Place(longitude - nudge, latitude))
   north = @point(Place(longitude, latitude + nudge)) - @point(Place(longitude, latitude - nudge))
   span = (2.0 * nudge).to_radians()
@@ -136,7 +136,7 @@ fn Projection.slopes(self, place: Place) -> (Point, Point) {
 // What the map makes of two equal short steps on the ground, one to the east and one to the north.
 fn Projection.ground_steps(self, place: Place) -> (Point, Point) {
   // A pole has no east, so measure just beside it.
-  latitude = place.latitude.clamp(-89.5, 89.5)
+  latitude = place.latitude.clamp(-89.99, 89.99)
   (east, north) = @slopes(Place { ..place, latitude })
   (east / latitude.to_radians().cos(), north)
 }

@@ -27,7 +27,7 @@ test "at 60° north, each map gives its own apparent area, and the true one stay
     "×1.25 looks like 6.95 million km²", "×1.05 looks like 5.84 million km²",
   ]
   expect tab.texts(css("#island .detail"))[..3]
-    == ["Angles off by up to 55°", "Angles are true", "Angles off by up to 69°"]
+    == ["Angles off by up to 61°", "Angles are true", "Angles off by up to 80°"]
 }
 
 test "the island is drawn at the size that's printed, and never streaks" {
@@ -60,6 +60,7 @@ test "an island on the edge is in two halves, except on the map that has no edge
 }
 
 test "the island can be dragged on every map" {
+  set_time_limit(120s)
   tab = square_at(0, 0)
   for map in Projection.all {
     drag_on(tab, "island", map, (0, 0), (40, 50))

@@ -14,7 +14,14 @@ test "the square at 60° north grows and bends as much as it should" {
   surveys = on_every_map(Island(ReadyMade.square.outline(), Place(0.0, 60.0)))
   growths = surveys.map(survey => (survey.growth else 0.0).to_fixed(3))
   expect growths == ["2.045", "4.329", "1.000", "1.000", "1.254", "1.051"]
-  expect surveys[..3].map(survey => survey.angle_error.to_fixed(2)) == ["54.35", "0.00", "68.76"]
+
+  // The worst angles are in the middle of its top side, at 70.67°.
+  expect surveys[..3].map(survey => survey.angle_error.to_fixed(2)) == ["60.34", "0.00", "79.65"]
+}
+
+test "a pole's angles count, even when it's far from any corner" {
+  surveys = on_every_map(Island(ReadyMade.square.outline(), Place(0.0, 84.0)))
+  expect surveys[0].map == :plate_carree and surveys[0].angle_error > 175.0
 }
 
 test "the maps keep their promises to any triangle, anywhere" (
