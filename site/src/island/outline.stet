@@ -29,7 +29,7 @@ pub fn Outline.new(dots: [Dot]) -> Outline {
   claim if succeeds { result.corners.size == dots.size }
 
   if dots.size < 3 { fail Flaw.too_few_corners }
-  if crosses_itself(dots) { fail Flaw.crosses_itself }
+  if first_crossing(dots) is not none { fail Flaw.crosses_itself }
   corners = dots.map(on_globe)
   area = sphere.area_inside(corners)
   if sphere.square_km(area) < F64(least_square_km) { fail Flaw.too_small }
@@ -53,17 +53,20 @@ fn balance_point(corners: [Vector]) -> Place {
   Place.under(moment * moment.z.sign())
 }
 
-// Whether two sides of the closed coast meet, other than neighbors at their shared corner.
-fn crosses_itself(dots: [Dot]) -> Bool {
+// Two sides of the closed coast that meet and aren't neighbors, by the corners that they start
+// from.
+pub fn first_crossing(dots: [Dot]) -> (Int, Int)? {
   for later in 2..dots.size {
     next = (later + 1) % dots.size
     for earlier in 0..later - 1 {
       if earlier == next { continue }
-      if sides_meet(dots[earlier], dots[earlier + 1], dots[later], dots[next]) { return true }
+      if sides_meet(dots[earlier], dots[earlier + 1], dots[later], dots[next]) {
+        return (earlier, later)
+      }
     }
   }
 
-  false
+  none
 }
 
 // Whether the side from `a` to `b` crosses or touches the side from `c` to `d`.

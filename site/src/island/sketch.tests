@@ -1,0 +1,45 @@
+import ./outline { Flaw, Outline }
+
+fn sketch_of(dots: [Dot]) -> Sketch {
+  var sketch = Sketch()
+  for dot in dots { sketch.add(dot) }
+  sketch
+}
+
+fn from_middle(x: F64, y: F64) -> Dot {
+  Dot { x: (300.0 + x).to_int_clamped(0, 600), y: (300.0 + y).to_int_clamped(0, 600) }
+}
+
+test "a double click, or a click back on the first corner, adds no corner" {
+  clicks = outline.dots_at([(100, 100), (500, 100), (500, 101), (300, 500), (103, 98)])
+  expect sketch_of(clicks).coast() == outline.dots_at([(100, 100), (500, 100), (300, 500)])
+}
+
+test "a freehand loop that overshoots its start is still an island" {
+  spiral = sketch_of(List.filled_by(72, i => {
+    (angle, radius) = (F64(i) / 10.0, 200.0 - F64(i) / 3.0)
+    from_middle(radius * angle.cos(), radius * angle.sin())
+  }))
+
+  expect Outline(spiral.dots) fails Flaw.crosses_itself
+  expect Outline(spiral.coast()).corners.size >= 60
+}
+
+test "a figure of eight isn't cut down to one of its halves" {
+  eight = sketch_of(List.filled_by(62, i => {
+    from_middle(250.0 * (F64(i) / 10.0).cos(), 120.0 * (F64(i) / 5.0).sin())
+  }))
+
+  expect eight.coast() == eight.dots
+  expect Outline(eight.coast()) fails Flaw.crosses_itself
+}
+
+test "a coast is either untangled or left as it was drawn" (dots: List<Dot>) {
+  sketch = sketch_of(dots)
+  expect sketch.coast() == sketch.dots or outline.first_crossing(sketch.coast()) is none
+}
+
+test "a scribble stops growing once the sketch is full" {
+  scribble = sketch_of(List.filled_by(1000, i => Dot { x: i * 37 % 600, y: i * 91 % 600 }))
+  expect scribble.is_full() and scribble.dots.size == 600
+}
