@@ -12,7 +12,7 @@ pub view World(world: Scenery, on: Surface) {
     <path class="coast" d={paths.lines(shapes, on)}/>
   }
   <path class="grid" d={paths.lines(world.grid, on)}/>
-  <path class="grid equator" d={paths.lines([world.equator], on)}/>
+  <path class="grid equator" d={paths.line(world.equator, on)}/>
 }
 
 // `center` is the place that the world has been turned to, and `size` is in SVG units.

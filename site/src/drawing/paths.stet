@@ -29,24 +29,21 @@ pub fn through(points: [Point]) -> Text {
 // A line of no length, which a round stroke draws as a dot of the same size on any map.
 pub fn dot(point: Point) -> Text { through([point, point]) }
 
-pub fn fills(figures: [Figure], on: Surface) -> Text {
-  var path = ""
-  for shape in figures {
-    for piece in shape.fills {
-      path.add(through(figure.places_along(piece).map(place => on.point(place))))
-    }
-  }
-
-  path
+pub fn fill(shape: Figure, on: Surface) -> Text {
+  pieces = shape.fills.map(figure.places_along)
+  pieces.map(places => through(places.map(place => on.point(place)))).join("")
 }
 
-pub fn lines(figures: [Figure], on: Surface) -> Text {
-  var path = ""
-  for shape in figures {
-    for piece in shape.lines { path.add(visible_line(figure.places_along(piece), on)) }
-  }
+pub fn line(shape: Figure, on: Surface) -> Text {
+  shape.lines.map(piece => visible_line(figure.places_along(piece), on)).join("")
+}
 
-  path
+pub fn fills(shapes: [Figure], on: Surface) -> Text {
+  shapes.map(shape => fill(shape, on)).join("")
+}
+
+pub fn lines(shapes: [Figure], on: Surface) -> Text {
+  shapes.map(shape => line(shape, on)).join("")
 }
 
 // A hidden place beside one that shows is kept, so that the line goes right up to the rim.

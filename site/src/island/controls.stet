@@ -1,8 +1,10 @@
 // The island's true figures, and the controls that choose and move it.
 import ../geometry/sphere { Place }
 import ../wording
+import ./outline { Outline }
 import ./ready_made { ReadyMade }
 import ./state
+import ./studio { Studio }
 import ./voyages { Destination }
 
 pub view Controls() {
@@ -12,12 +14,10 @@ pub view Controls() {
     <div><dt>"True area"</dt><dd>{wording.area(state.current.true_area())}</dd></div>
     <div><dt>"Corners"</dt><dd>"{state.current.corners().size}"</dd></div>
   </dl>
-  <div class="choices" role="group" aria-label="Ready-made islands">
-    for shape in ReadyMade.all {
-      <button aria-pressed={state.choice == shape} on.click={state.choose(shape)}>
-        {shape.title}
-      </button>
-    }
+  <Studio/>
+  <div class="choices" role="group" aria-label="Islands">
+    if state.drawn is some(drawn) { <Choice title="Yours" shape={drawn}/> }
+    for made in ReadyMade.all { <Choice title={made.title} shape={made.outline()}/> }
   </div>
   <Slider
     label="Latitude"
@@ -39,6 +39,12 @@ pub view Controls() {
       <button on.click={state.sail_to(destination.from(@center))}>{destination.title}</button>
     }
   </div>
+}
+
+view Choice(title: Str, shape: Outline) {
+  <button aria-pressed={state.current.outline == shape} on.click={state.choose(shape)}>
+    {title}
+  </button>
 }
 
 view Slider(label: Str, limit: Int, degrees: F64, text: Str, on.slide: F64) {

@@ -50,7 +50,7 @@ pub view IslandExperiment() {
 
 view Shape(traced: Figure, center: Place, on: Surface) {
   <Handle at={on.point(center)}>
-    <path class="island" d={paths.fills([traced], on)}/>
-    <path class="shore" d={paths.lines([traced], on)}/>
+    <path class="island" d={paths.fill(traced, on)}/>
+    <path class="shore" d={paths.line(traced, on)}/>
   </Handle>
 }

@@ -3,6 +3,7 @@
 // It's drawn on a square board that lies against the globe, and is cast onto the globe from the
 // center. A straight line on the board is then a shortest route on the globe, so a coast that
 // doesn't cross itself on one doesn't on the other.
+import json { Json }
 import vectors { vec3 }
 import ../geometry/sphere { Frame, Place, Vector }
 
@@ -18,6 +19,7 @@ pub type Coordinate = Int where 0 <= it <= board_size
 
 // A spot on the board, from its top left corner.
 pub data Dot { x: Coordinate, y: Coordinate }
+pub Dot is Json
 
 pub type Flaw = too_few_corners | crosses_itself | too_small
 

@@ -1,27 +1,42 @@
 // The reader's island, and the ways that it's moved.
+import json { Json }
+import storage
 import ../bench/pad { Gesture }
 import ../geometry/figure
 import ../geometry/sphere { Place }
 import ../motion
 import ./island { Island }
+import ./outline { Dot, Outline }
 import ./ready_made { ReadyMade }
+import ./sketch
 import ./survey
 import ./voyages { Voyage }
+
+const home = Place(-28.0, 0.0)
 
 // `offset` goes from the pointer to the island's center. `before` is where a cancel puts it back.
 type Grip { offset: Place, before: Place }
 
-pub var choice = ReadyMade.cat
-pub var current = Island(ReadyMade.cat.outline(), Place(-28.0, 0.0))
+data Drawing { dots: List<Dot> = [] } where dots.size <= sketch.most_corners
+Drawing is Json
+
+live saved = storage.slot("island", Drawing {})
+pub live drawn: Outline? = some(Outline(@saved.value.dots)) catch _ { none }
+
+pub var current = Island(@drawn else ReadyMade.cat.outline(), home)
 var grip: Grip? = none
 var voyage: Voyage? = none
 
 pub live traced = figure.shape(@current.corners())
 pub live surveys = survey.on_every_map(@current)
 
-pub fn choose(shape: ReadyMade) {
-  @choice = shape
-  @current = Island(shape.outline(), @current.center)
+pub fn choose(shape: Outline) { @current = Island(shape, @current.center) }
+
+// A new island starts on open sea at the equator, where it looks most like its drawing.
+pub fn launch(dots: [Dot]) {
+  choose(Outline(dots))
+  move_to(home)
+  @saved.set(Drawing { dots })
 }
 
 pub fn move_to(place: Place) {

@@ -1,0 +1,102 @@
+import test_tabs { BrowserTab, css }
+import ../pointing { drag_on, open_page }
+
+with test_tabs
+
+const small_square = [(250.0, 250.0), (350.0, 250.0), (350.0, 350.0), (250.0, 350.0)]
+
+fn open_studio() -> BrowserTab {
+  tab = open_page()
+  tab.click("Draw your own island")
+  tab
+}
+
+fn click_corners(tab: BrowserTab, corners: [(F64, F64)]) {
+  for (x, y) in corners {
+    tab.point_at(css("#board"), x, y)
+    tab.pointer_down()
+    tab.pointer_up()
+  }
+}
+
+fn status(tab: BrowserTab) -> Text { tab.texts(css("dialog [role=status]"))[0] }
+
+fn facts(tab: BrowserTab) -> List<Text> { tab.texts(css("#island .facts dd")) }
+
+test "a drawn island keeps its area and its corners on the way to the pole" {
+  tab = open_studio()
+  click_corners(tab, small_square)
+  expect status(tab) == "637,000 km², with 4 corners."
+  tab.click("Launch")
+  expect facts(tab) == ["637,000 km²", "4"]
+  drag_on(tab, "island", :mercator, (-28, 0), (179, 80))
+  expect facts(tab) == ["637,000 km²", "4"]
+  expect tab.texts(css(".mollweide .apparent")) == ["×1.00 looks like 637,000 km²"]
+}
+
+test "a traced coast is one step to undo" {
+  tab = open_studio()
+  tab.point_at(css("#board"), 250.0, 250.0)
+  tab.pointer_down()
+  for (x, y) in small_square { tab.point_at(css("#board"), x, y) }
+  tab.pointer_up()
+  tab.click("Clear")
+  tab.click("Undo")
+  expect status(tab) == "637,000 km², with 4 corners."
+  tab.click("Undo")
+  expect status(tab) == "An island needs at least three corners."
+  expect tab.is_disabled("Launch") and tab.is_disabled("Undo")
+}
+
+test "a crossed coast or a speck can't be launched" {
+  tab = open_studio()
+  click_corners(tab, [(100.0, 100.0), (130.0, 100.0), (100.0, 130.0), (500.0, 500.0)])
+  expect status(tab).starts_with("The coast crosses itself.") and tab.is_disabled("Launch")
+  tab.click("Undo")
+  expect status(tab).starts_with("Make it bigger") and tab.is_disabled("Launch")
+}
+
+test "an island can be drawn with the keys" {
+  tab = open_studio()
+  tab.focus(css("#board"))
+  for key in "enter right right right enter up up up enter".words() { tab.press(key) }
+  expect tab.attribute(css("#board polygon"), "points") == "300,300 375,300 375,225"
+  expect tab.is_enabled("Launch")
+}
+
+test "closing the dialog keeps the sketch, and leaves the island alone" {
+  tab = open_studio()
+  click_corners(tab, small_square)
+  tab.press("escape")
+  expect facts(tab)[1] == "32"
+  tab.click("Draw your own island")
+  expect status(tab) == "637,000 km², with 4 corners."
+}
+
+test "a stroke that's interrupted is dropped" {
+  tab = open_studio()
+  tab.finger_down(css("#board"), 100.0, 100.0)
+  tab.finger_move(css("#board"), 400.0, 100.0)
+  expect tab.count(css("#board circle")) > 1
+  tab.cancel_touch()
+  expect tab.count(css("#board circle")) == 0
+}
+
+test "her island is still there after trying another, and after a reload" {
+  tab = open_studio()
+  click_corners(tab, small_square)
+  tab.click("Launch")
+  tab.click("Star")
+  expect facts(tab)[1] == "10"
+  tab.click("Yours")
+  expect facts(tab) == ["637,000 km²", "4"]
+  tab.reload()
+  expect facts(tab) == ["637,000 km²", "4"]
+}
+
+test "a saved island that's damaged is passed over" {
+  tab = open_page()
+  tab.store(:local, "island", each("not JSON", `{"dots":[{"x":1,"y":2}]}`))
+  tab.reload()
+  expect facts(tab)[1] == "32" and not tab.is_visible("Yours")
+}
