@@ -1,0 +1,64 @@
+// Two ways from one place to another: a string pulled tight on the globe, and a ruler's straight
+// line on a map. Both go as a bird flies, over land or sea.
+import vectors { vec3 }
+import ../geometry/figure { Figure }
+import ../geometry/projection { Projection }
+import ../geometry/sphere { Frame, Place, Vector }
+
+pub data Route { from: Place, to: Place }
+
+pub fn Route.string_km(self) -> F64 { @from.km_to(@to) }
+
+pub fn Route.midpoint(self) -> Vector {
+  sum = @from.vector() + @to.vector()
+
+  // Every way to the opposite side of the globe is as short as any other, so this sets off east.
+  if sum.length() < 1e-6 { return Frame.at(@from).to_world(vec3(1.0, 0.0, 0.0)) }
+  sum / sum.length()
+}
+
+pub fn Route.string(self) -> List<Vector> { [@from.vector(), @midpoint(), @to.vector()] }
+
+const ruler_steps = 200
+
+// The ground that's under a straight line on the map.
+pub fn Route.ruler(self, map: Projection) -> List<Vector> {
+  (start, end) = (map.point(@from), map.point(@to))
+  List.filled_by(
+    ruler_steps + 1,
+    i => map.place(start.mix(end, F64(i) / F64(ruler_steps))).vector(),
+  )
+}
+
+pub fn Route.ruler_km(self, map: Projection) -> F64 {
+  stops = @ruler(map)
+  var length = 0.0
+  for i in 1..stops.size { length += sphere.angle_between(stops[i - 1], stops[i]) }
+  length * sphere.radius_km
+}
+
+// What becomes of the string on a map.
+pub table Fate | label: Str {
+  straight     | "Looks straight"
+  bends        | "Bends"
+  breaks       | "Breaks at the edge"
+  runs_off     | "Runs off the map"
+}
+
+// A line looks straight if it bows by less than this share of its length.
+const slightest_bow = 0.005
+
+pub fn Route.fate_on(self, map: Projection) -> Fate {
+  if @string_km() < 1.0 { return :straight }
+  traced = figure.line(@string())
+  if traced.is_split_on(map) { return :breaks }
+  if traced.runs_off(map) { return :runs_off }
+  if bow(traced, map) < slightest_bow { :straight } else { :bends }
+}
+
+fn bow(traced: Figure, map: Projection) -> F64 {
+  points = traced.lines.flat_map(figure.places_along).map(place => map.point(place))
+  chord = points[points.size - 1] - points[0]
+  widest = points.map(point => (point - points[0]).cross(chord).abs()).max() else 0.0
+  widest / chord.length_squared()
+}
