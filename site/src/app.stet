@@ -1,11 +1,13 @@
 import ./drawing/layers
-import ./island/experiment { IslandExperiment }
+import ./island/experiment as island
 import ./story/story { Story }
+import ./string/experiment as string
 
 view Page() {
   <main class="dark">
     <layers.Sunlight/>
     <Story/>
-    <IslandExperiment/>
+    <island.Experiment/>
+    <string.Experiment/>
   </main>
 }

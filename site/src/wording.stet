@@ -13,6 +13,8 @@ pub fn area(size: F64) -> Text {
   "{rounded(square_km / 1e6)} million km²"
 }
 
+pub fn distance(km: F64) -> Text { "{to_nearest(km, 10)} km" }
+
 fn to_nearest(number: F64, step: Int) -> Text {
   ((number / F64(step)).round().to_int_clamped() * step).with_commas()
 }

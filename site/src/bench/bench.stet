@@ -4,7 +4,6 @@ import ../badge { Badge }
 import ../drawing/layers
 import ../drawing/paths
 import ../geometry/projection { Projection }
-import ../geometry/sphere { Place }
 import ../world/scenery
 import ./pad { Gesture, Pad }
 
@@ -45,16 +44,12 @@ pub view MapCard(
     <div class="picture">
       <Pad ground={:map(map)} aria-label="{map.title} map" on.gesture={on.gesture(value)}>
         <layers.World world={scenery.fixed} on={:flat(map)}/>
-        if @large == map {
-          <layers.Names
-            on={:flat(map)}
-            center={Place(0.0, 0.0)}
-            size={map.reach().length() * paths.units / 26.0}
-          />
-        }
         overlay()
       </Pad>
     </div>
     <footer>reading()</footer>
   </article>
 }
+
+// The maps are drawn at different scales, and this keeps their lettering about the same size.
+pub fn name_size(map: Projection) -> F64 { map.reach().length() * paths.units / 23.0 }

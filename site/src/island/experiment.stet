@@ -2,6 +2,7 @@
 import ../bench/bench { Bench, MapCard }
 import ../bench/globe { Globe }
 import ../bench/pad { Handle }
+import ../drawing/layers
 import ../drawing/paths
 import ../drawing/surface { Surface }
 import ../geometry/figure { Figure }
@@ -11,7 +12,7 @@ import ./controls { Controls }
 import ./reading { Reading }
 import ./state
 
-pub view IslandExperiment() {
+pub view Experiment() {
   var large = Projection.mercator
 
   <Bench id="island" title="Slide an island">
@@ -39,6 +40,13 @@ pub view IslandExperiment() {
       for survey in state.surveys {
         <MapCard map={survey.map} large={edit @large} on.gesture={state.follow(value)}>
           view overlay() {
+            if @large == survey.map {
+              <layers.Names
+                on={:flat(@large)}
+                center={Place(0.0, 0.0)}
+                size={bench.name_size(@large)}
+              />
+            }
             <Shape traced={state.traced} center={state.current.center} on={:flat(survey.map)}/>
           }
           view reading() { <Reading survey={survey}/> }

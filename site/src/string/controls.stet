@@ -1,0 +1,54 @@
+// The string's length, and the controls that choose its ports.
+import ../geometry/sphere { Place }
+import ../wording
+import ./ports { Port }
+import ./state { End, Example }
+
+pub view Controls() {
+  <div class="summary">
+    <dl class="facts">
+      <div>
+        <dt>"Length of the string"</dt><dd>{wording.distance(state.current.string_km())}</dd>
+      </div>
+    </dl>
+    <label>
+      <input
+        type="checkbox"
+        role="switch"
+        checked={state.shows_ruler}
+        on.change={state.show_ruler(checked)}
+      />
+      "Ruler"
+    </label>
+  </div>
+  <div class="pair">
+    <PortPicker label="From" end={:from} place={state.current.from}/>
+    <PortPicker label="To" end={:to} place={state.current.to}/>
+  </div>
+  <div class="choices pair" role="group" aria-label="Routes to try">
+    for example in Example.all {
+      <button aria-pressed={state.current == example.route()} on.click={state.show(example)}>
+        {example.title}
+      </button>
+    }
+  </div>
+}
+
+view PortPicker(label: Str, end: End, place: Place) {
+  live moored_at = ports.port_at(place)
+
+  <label>
+    {label}
+    <select
+      value={@moored_at?.name else "elsewhere"}
+      on.change={if Port.from_name(value) is some(port) { state.tie(end, port.place()) }}
+    >
+      if @moored_at is none {
+        <option value="elsewhere">
+          "{wording.latitude(place.latitude)}, {wording.longitude(place.longitude)}"
+        </option>
+      }
+      for port in Port.all { <option value={port.name}>{port.title}</option> }
+    </select>
+  </label>
+}

@@ -1,0 +1,83 @@
+import test_tabs { BrowserTab, css, wait }
+import ../pointing { drag_on, longest_jump, open_page, pad_of, spot, strokes }
+
+with test_tabs
+
+fn length(tab: BrowserTab) -> Text { tab.texts(css("#string .facts dd"))[0] }
+
+fn ends(tab: BrowserTab) -> Text { "{tab.value("From")} to {tab.value("To")}" }
+
+// The distances here come from the haversine formula, and from the one for a rhumb line.
+test "the first string bends far to the north, and is shorter than the ruler's way" {
+  tab = open_page()
+  expect length(tab) == "10,890 km"
+  expect tab.texts(css("#string .mercator .reading"))
+    == ["Bends The ruler’s way is 18% longer: 12,810 km"]
+  [string] = strokes(tab, "#string .plate_carree .string") else panic("it's broken")
+  expect (string.map(point => point.1).max() else 0.0).to_degrees().is_near(69.85, 0.1)
+  for (x, y) in strokes(tab, "#string .plate_carree .ruler")[0] {
+    expect y.to_degrees().is_near(44.0 - 12.0 * (x.to_degrees() + 66.0) / 146.0, 0.02)
+  }
+}
+
+test "a string across the edge is drawn in two, with no streak between them" {
+  tab = open_page()
+  tab.click("Across the edge")
+  expect tab.texts(css(".fate")) == List<Text>.filled(5, "Breaks at the edge") + ["Bends"]
+  for map in Projection.all {
+    [first, second] = strokes(tab, "#string .{map.name} .string") else panic("it isn't in two")
+    expect longest_jump(first) < 0.15 and longest_jump(second) < 0.15
+    expect first[first.size - 1] == (-second[0].0, second[0].1)
+  }
+}
+
+test "along the equator, the ruler is right on all but the polar map" {
+  tab = open_page()
+  tab.type("From", "Port Noon")
+  tab.type("To", "Saffron")
+  expect length(tab) == "9,560 km"
+  expect tab.texts(css(".fate")) == List<Text>.filled(5, "Looks straight") + ["Bends"]
+  expect tab.count(css(".detail"), showing: "just as short") == 5
+  expect tab.attribute("Along the equator", "aria-pressed") == "true"
+}
+
+test "the string looks straight on the globe" {
+  tab = open_page()
+  tab.set_frame_rate(10)
+  tab.click("Under the world")
+  wait(1s)
+  [string] = strokes(tab, "#string .globe .string") else panic("it's broken")
+  for (x, y) in string { expect (x * string[0].1 - y * string[0].0).abs() < 0.001 }
+}
+
+test "the nearer pin is dragged, and a port catches it" {
+  tab = open_page()
+  drag_on(tab, "string", :mercator, (78, 30), (-66, -20))
+  expect ends(tab) == "kestrel_bay to elsewhere" and length(tab) == "7,120 km"
+  drag_on(tab, "string", :winkel_tripel, (-66, 44), (44, 57))
+  expect ends(tab) == "frostwick to elsewhere"
+}
+
+test "a drag that's interrupted puts the pin back" {
+  tab = open_page()
+  (pad, (x, y)) = (pad_of("string", :mercator), spot(:mercator, 80, 32))
+  tab.finger_down(pad, x, y)
+  tab.finger_move(pad, x, 15_000.0)
+  expect ends(tab) == "kestrel_bay to elsewhere"
+  tab.cancel_touch()
+  expect ends(tab) == "kestrel_bay to amberton"
+}
+
+test "the ruler can be put away" {
+  tab = open_page()
+  expect tab.count(css(".ruler")) == 7
+  tab.click("Ruler")
+  expect tab.count(css(".ruler")) == 0 and tab.count(css(".string")) == 7
+}
+
+test "both ends can be tied to one port" {
+  tab = open_page()
+  tab.type("To", "Kestrel Bay")
+  expect length(tab) == "0 km"
+  expect tab.count(css(".detail"), showing: "Both pins are in the same place") == 6
+}

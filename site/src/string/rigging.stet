@@ -1,0 +1,46 @@
+// Draws the string, a ruler's line and the ports, on a map or on the globe.
+import ../bench/pad { Handle }
+import ../drawing/paths
+import ../drawing/surface { Surface }
+import ../geometry/figure
+import ../geometry/projection { Point, Projection }
+import ../geometry/sphere { Frame, Place }
+import ./ports { Port }
+import ./state
+
+// `ruled_on` is the map that the ruler lies on. The ends are named if there's a `name_size`.
+pub view Rigging(
+  on: Surface,
+  ruled_on: Projection,
+  frame: Frame = Frame.at(Place(0.0, 0.0)),
+  name_size: F64? = none,
+) {
+  live ruler = figure.line(frame.all_to_local(state.current.ruler(ruled_on)))
+  live string = figure.line(frame.all_to_local(state.current.string()))
+  live harbors =
+    Port.all.map(port => frame.local_place(port.place())).filter(place => on.shows(place))
+
+  <path class="ports" d={@harbors.map(place => paths.dot(on.point(place))).join("")}/>
+  if state.shows_ruler { <path class="ruler" d={paths.line(@ruler, on)}/> }
+  <path class="string" d={paths.line(@string, on)}/>
+  for i, end in [state.current.from, state.current.to] key i {
+    place = frame.local_place(end)
+    <g class.behind={not on.shows(place)}>
+      <Pin at={on.point(place)}/>
+      if name_size is some(size) and ports.port_at(end) is some(port) {
+        <Name port={port} at={on.point(place)} size={size}/>
+      }
+    </g>
+  }
+}
+
+view Pin(at: Point) {
+  <Handle at={at}>
+    <path class="pin" d={paths.dot(at)}/>
+    <path class="pin-head" d={paths.dot(at)}/>
+  </Handle>
+}
+
+view Name(port: Port, at: Point, size: F64) {
+  <text x={paths.across(at)} y={paths.down(at)} dy="1.7em" font-size={size}>{port.title}</text>
+}

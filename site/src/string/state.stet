@@ -1,0 +1,56 @@
+// The string, and the ways that its ends are moved.
+import ../bench/pad { Gesture }
+import ../geometry/sphere { Place }
+import ./ports { Port }
+import ./route { Route }
+
+// Pairs of ports that each show something different.
+pub table Example | title: Str          | from: Port    | to: Port {
+  top             | "Over the top"      | :kestrel_bay  | :amberton
+  edge            | "Across the edge"   | :lantern_quay | :sunset_sound
+  equator         | "Along the equator" | :port_noon    | :saffron
+  bottom          | "Under the world"   | :cape_sorrow  | :pearlmouth
+}
+
+pub fn Example.route(self) -> Route { Route { from: @from.place(), to: @to.place() } }
+
+pub type End = from | to
+
+// `before` is what a cancel puts back.
+type Grip { end: End, before: Route }
+
+pub var current = Example.top.route()
+pub var shows_ruler = true
+var grip: Grip? = none
+
+pub fn show_ruler(is_shown: Bool) { @shows_ruler = is_shown }
+
+pub fn show(example: Example) { @current = example.route() }
+
+pub fn tie(end: End, place: Place) {
+  match end {
+    :from => @current.from = place
+    :to => @current.to = place
+  }
+}
+
+pub fn follow(gesture: Gesture) {
+  match gesture {
+    :press(place) => @grip = Grip { end: nearer_end(place), before: @current }
+    :drag(place) => carry_to(place)
+    :release(place) => {
+      carry_to(place)
+      @grip = none
+    }
+    :cancel => if @grip.take() is some(held) { @current = held.before }
+  }
+}
+
+fn nearer_end(place: Place) -> End {
+  if place.km_to(@current.from) < place.km_to(@current.to) { :from } else { :to }
+}
+
+fn carry_to(place: Place) {
+  end = @grip?.end else return
+  tie(end, ports.moor(place))
+}
