@@ -6,8 +6,31 @@ import ./string/experiment as string
 view Page() {
   <main class="dark">
     <layers.Sunlight/>
+    <nav aria-label="Experiments">
+      <a href="#island">"Slide an island"</a>
+      <a href="#string">"Stretch a string"</a>
+    </nav>
     <Story/>
     <island.Experiment/>
     <string.Experiment/>
+    <Ending/>
   </main>
+}
+
+view Ending() {
+  <footer>
+    <h2>"Every flat map gives " <em>"something"</em> " up"</h2>
+    <p>
+      "An orange peel won’t lie flat unless it stretches, and in 1827 Gauss proved that no piece of "
+      "a globe will either. A map can keep areas or it can keep angles, but never both. Mercator "
+      "chose angles, and the far north swelled to pay for them. On our own planet, that’s how "
+      "Greenland comes to look as big as Africa, which would hold it fourteen times."
+    </p>
+    <p class="method">
+      "All six maps are made from a globe of one size, and then scaled to fit the page. An island "
+      "“looks like” the area that you’d get by measuring it with that globe’s scale, counting any "
+      "part that runs off Mercator’s top or bottom."
+    </p>
+    <a href="#globe">"Back to the globe"</a>
+  </footer>
 }

@@ -26,7 +26,7 @@ h2 { margin-bottom: 0.4rem; font-size: 2rem; line-height: 1.1 }
 .map header { position: relative; display: flex; flex-wrap: wrap; align-items: center; gap: 0.1rem 0.5rem; min-height: 1.6rem; padding-right: 1.2rem }
 .map header button { position: absolute; top: -0.1rem; right: -0.4rem; color: var(--faded) }
 .map footer { container-type: inline-size; font-size: 0.76rem; line-height: 1.3 }
-h3 { font-size: 1.05rem }
+h3 { font-size: clamp(0.92rem, 1.3vw, 1.2rem) }
 
 .large { grid-area: 1 / 1 / 3 / 3; padding: 0.7rem 1rem 0.8rem }
 .large h3 { font-size: 1.5rem }
@@ -34,9 +34,14 @@ h3 { font-size: 1.05rem }
 
 .picture { position: relative; flex: 1 }
 
+@media (min-width: 1600px) {
+  .bench > header { font-size: 1rem }
+  .map:not(.large) footer { font-size: 0.875rem }
+}
+
 /* A square map leaves room for its reading at the side. */
 @media (min-width: 1041px) {
-  .large:is(.mercator, .polar) { display: grid; grid-template: auto 1fr / minmax(0, 1fr) 10.5rem; column-gap: 1rem }
+  .large:is(.mercator, .polar) { display: grid; grid-template: auto 1fr / minmax(0, 1fr) 28%; column-gap: 1rem }
   .large:is(.mercator, .polar) header { grid-column: 1 / 3 }
   .large:is(.mercator, .polar) footer { container-name: beside-map; align-self: center; font-size: 0.85rem }
 }
@@ -53,7 +58,7 @@ h3 { font-size: 1.05rem }
 /* On a phone, the globe fills the gap that five small maps leave in two columns. */
 @media (max-width: 700px) {
   .bench {
-    grid-template: "intro intro" "large large" "controls controls" / repeat(2, minmax(0, 1fr));
+    grid-template: "intro intro" "controls controls" "large large" / minmax(0, 1fr) minmax(0, 1fr);
     gap: 0.5rem;
     padding: 0.7rem;
   }
@@ -62,6 +67,6 @@ h3 { font-size: 1.05rem }
   .controls { padding: 0.4rem 0 }
   .large { grid-area: large }
   .map:not(.large) h3 { width: 100% }
-  .picture { flex: none; height: 30vw }
+  .picture { flex: none; height: 26vw }
   .large .picture { height: 72vw }
 }

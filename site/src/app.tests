@@ -1,0 +1,37 @@
+import test_tabs { css, open_tab }
+import ./pointing { open_page }
+
+with test_tabs
+
+test "each map has the right label wherever it's named" {
+  tab = open_tab("/")
+  for selector in [".chapter .title", "#island .map header", "#string .map header"] {
+    expect tab.texts(css(selector)) == [
+      "Plate carrée Keeps neither", "Mercator Keeps angles", "Gall–Peters Keeps areas",
+      "Mollweide Keeps areas", "Winkel tripel Keeps neither", "Polar equidistant Keeps neither",
+    ]
+  }
+}
+
+test "the page fits a phone, a tablet and a laptop" {
+  tab = open_page()
+  for (width, height) in [(340, 700), (820, 1180), (844, 390), (1050, 700)] {
+    tab.resize(width, height)
+    expect not tab.overflows_horizontally(css("html"))
+  }
+}
+
+test "the link to an experiment brings all six maps into a laptop's window" {
+  tab = open_page()
+  tab.click(css("nav a", text: "Slide an island"))
+  for box in tab.bounding_boxes(css("#island .map")) {
+    expect box.y >= 0.0 and box.y + box.height <= 800.0
+  }
+}
+
+test "clicking about at random never breaks the page" {
+  set_time_limit(240s)
+  tab = open_page()
+  tab.set_frame_rate(2)
+  tab.run_random_steps(40)
+}
