@@ -81,3 +81,11 @@ pub fn Frame.local_place(self, place: Place) -> Place { Place.under(@to_local(pl
 pub fn Frame.all_to_local(self, world: [Vector]) -> List<Vector> {
   world.map(each => @to_local(each))
 }
+
+// Where to put a frame so that `local` lands on `goal`, or as near as it can while north stays up.
+pub fn center_to_put(local: Vector, goal: Place) -> Place {
+  height = (goal.vector().y / local.y.hypot(local.z)).clamp(-1.0, 1.0)
+  latitude = (height.asin() - local.y.atan2(local.z)).to_degrees().clamp(-90.0, 90.0)
+  landing = Place.under(Frame.at(Place(0.0, latitude)).to_world(local))
+  Place(goal.longitude - landing.longitude, latitude)
+}

@@ -30,3 +30,13 @@ test "a frame keeps distances, and can be undone" (center: AnyPlace, a: AnyPlace
   expect moved.is_near(angle_between(from, to), 1e-12)
   expect angle_between(frame.to_local(frame.to_world(from)), from) < 1e-12
 }
+
+test "a spot near a frame's center can be put anywhere away from the poles" (
+  spot: AnyPlace,
+  to: AnyPlace,
+) {
+  local = Place(spot.place().longitude / 9.0, spot.place().latitude / 4.5).vector()
+  goal = Place(to.place().longitude, to.place().latitude / 2.0)
+  landing = Frame.at(center_to_put(local, goal)).to_world(local)
+  expect Place.under(landing).km_to(goal) < 1e-6
+}

@@ -72,9 +72,18 @@ test "the island can be dragged on every map" {
 
 test "the island is held by the spot that's pressed, and stays put once it's let go" {
   tab = square_at(0, 0)
-  drag_on(tab, "island", :mercator, (8, -6), (58, 34))
+  drag_on(tab, "island", :mercator, (8, 0), (58, 0))
+  drag_on(tab, "island", :mercator, (50, -6), (50, 34))
   point_to(tab, "island", :mercator, (-100, -20))
   expect position(tab) == "40° N, 50° E"
+}
+
+test "an island that's pulled off the pole stays under the pointer" {
+  tab = square_at(0, 90)
+
+  // This spot is 10° from the center, though its longitude is 90° away.
+  drag_on(tab, "island", :mercator, (90, 80), (90, 0))
+  expect position(tab) == "0°, 80° E"
 }
 
 test "a click on the sea calls the island over, and a drag takes it round the edge" {

@@ -16,10 +16,11 @@ pub fn Island.corners(self) -> List<Vector> {
   @outline.corners.map(corner => frame.to_world(corner))
 }
 
-// Whether a place is as near to the center as the furthest corner is.
-pub fn Island.is_within_reach(self, place: Place) -> Bool {
-  nearness = place.vector().dot(@center.vector())
-  @outline.corners.any(corner => corner.z <= nearness)
+// The spot of the outline to hold the island by, for a press at `place`. A press that's further out
+// than any corner takes it by the center.
+pub fn Island.spot_at(self, place: Place) -> Vector {
+  spot = Frame.at(@center).to_local(place.vector())
+  if @outline.corners.any(corner => corner.z <= spot.z) { spot } else { Place(0.0, 0.0).vector() }
 }
 
 // The island comes round again if it goes over the map's edge, and stops if it reaches a pole.

@@ -3,7 +3,7 @@ import json { Json }
 import storage
 import ../bench/pad { Gesture }
 import ../geometry/figure
-import ../geometry/sphere { Place }
+import ../geometry/sphere { Place, Vector }
 import ../motion
 import ./island { Island }
 import ./outline { Dot, Outline }
@@ -14,8 +14,8 @@ import ./voyages { Voyage }
 
 const home = Place(-28.0, 0.0)
 
-// `offset` goes from the pointer to the island's center. `before` is where a cancel puts it back.
-type Grip { offset: Place, before: Place }
+// `spot` is the part of the outline that's held. `before` is where a cancel puts it back.
+type Grip { spot: Vector, before: Place }
 
 data Drawing { dots: List<Dot> = [] } where dots.size <= sketch.most_corners
 Drawing is Json
@@ -71,17 +71,11 @@ pub fn follow(gesture: Gesture) {
   }
 }
 
-// A press on the island holds it by that spot, and a press anywhere else calls it over.
 fn grip_at(place: Place) -> Grip {
-  center = @current.center
-  held = if @current.is_within_reach(place) { place } else { center }
-  Grip {
-    offset: Place(center.longitude - held.longitude, center.latitude - held.latitude),
-    before: center,
-  }
+  Grip { spot: @current.spot_at(place), before: @current.center }
 }
 
 fn carry_to(place: Place) {
-  offset = @grip?.offset else return
-  move_to(Place(place.longitude + offset.longitude, place.latitude + offset.latitude))
+  spot = @grip?.spot else return
+  move_to(sphere.center_to_put(spot, place))
 }
