@@ -46,10 +46,21 @@ pub fn Track.new(start: Mark) -> Track { Track { marks: [start] } }
 
 fn Track.end(self) -> Mark { @marks[@marks.size - 1] }
 
+// Whether `longer` is `track` and then some marks that go no further east or west than they must.
+// A detour across the map would be a streak too, however small its steps were.
+spec fn extends_directly(longer: Track, track: Track) -> Bool {
+  (from, to, kept) = (track.end().east, longer.end().east, track.marks.size)
+  kept <= longer.marks.size and every i in 0..longer.marks.size {
+    mark = longer.marks[i]
+    if i < kept { mark == track.marks[i] } else { min(from, to) <= mark.east <= max(from, to) }
+  }
+}
+
 // Goes on to `goal` the short way round, even if that's over the edge.
 pub fn Track.go_to(edit self, goal: Mark) {
   claim @end().north == goal.north and (@end().east - goal.east).floor_mod(lap_width) == 0
   claim (@end().east - (old @end()).east).abs() <= edge
+  claim extends_directly(self, old self)
 
   from = @end()
   eastward = (goal.east - from.east + edge).floor_mod(lap_width) - edge
@@ -59,6 +70,7 @@ pub fn Track.go_to(edit self, goal: Mark) {
 // Goes straight on to `goal`, however far east or west that is.
 pub fn Track.walk_to(edit self, goal: Mark) {
   claim @end() == goal
+  claim extends_directly(self, old self)
 
   from = @end()
   if not are_close(from, goal) {
