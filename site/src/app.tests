@@ -1,4 +1,4 @@
-import test_tabs { css, open_tab }
+import test_tabs { css, open_tab, wait }
 import ./pointing { open_page }
 
 with test_tabs
@@ -27,6 +27,15 @@ test "the link to an experiment brings all six maps into a laptop's window" {
   for box in tab.bounding_boxes(css("#island .map")) {
     expect box.y >= 0.0 and box.y + box.height <= 800.0
   }
+}
+
+test "on a phone, a map that's enlarged stays in view" {
+  tab = open_page()
+  tab.resize(390, 700)
+  tab.click(css("#island .polar button"))
+  wait(100ms)
+  box = tab.bounding_box(css("#island .polar"))
+  expect box.width > 350.0 and box.y > -1.0 and box.y + box.height < 701.0
 }
 
 test "clicking about at random never breaks the page" {

@@ -1,5 +1,6 @@
 // The layout that both experiments share: a column of controls, beside all six maps.
 import icons { Icon }
+import page
 import ../badge { Badge }
 import ../drawing/layers
 import ../drawing/paths
@@ -31,12 +32,31 @@ pub view MapCard(
   overlay: view(),
   reading: view(),
 ) {
-  <article class="map {map.name}" class.large={@large == map} aria-label={map.title} tabindex="-1">
+  var id = page.uuid()
+
+  // On a phone, the large map's place may be out of sight.
+  fn enlarge() {
+    @large = map
+    await next_draw()
+    Window.scroll_into_view("map-{@id}")
+  }
+
+  <article
+    id="map-{@id}"
+    class="map {map.name}"
+    class.large={@large == map}
+    aria-label={map.title}
+    tabindex="-1"
+  >
     <header>
       <h3>{map.title}</h3>
       <Badge map={map}/>
       if @large != map {
-        <button class="ghost icon small" aria-label="Enlarge {map.title}" on.click={@large = map}>
+        <button
+          class="ghost icon small"
+          aria-label="Enlarge {map.title}"
+          on.click={await enlarge()}
+        >
           <Icon name={icons.maximize_2}/>
         </button>
       }

@@ -23,3 +23,7 @@ text {
   text-anchor: middle;
   dominant-baseline: middle;
 }
+
+@media (max-width: 700px), (max-height: 520px) {
+  text { transform: scale(1.35); transform-box: fill-box; transform-origin: center }
+}

@@ -125,7 +125,7 @@ test "the island sails to each destination" {
   tab = square_at(-30, 10)
   tab.set_frame_rate(10)
   for (button, arrival) in [
-    ("Arctic", "67° N, 30° W"), ("Pole", "90° N, 30° W"), ("Edge", "45° N, 180°"),
+    ("North", "60° N, 30° W"), ("Pole", "90° N, 30° W"), ("Edge", "45° N, 180°"),
     ("Equator", "0°, 180°"),
   ] {
     tab.click(button)

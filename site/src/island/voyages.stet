@@ -4,7 +4,7 @@ import ../motion
 
 pub table Destination | title: Str {
   equator             | "Equator"
-  arctic              | "Arctic"
+  north               | "North"
   pole                | "Pole"
   edge                | "Edge"
 }
@@ -12,7 +12,7 @@ pub table Destination | title: Str {
 pub fn Destination.from(self, start: Place) -> Place {
   match self {
     :equator => Place { ..start, latitude: 0.0 }
-    :arctic => Place { ..start, latitude: 67.0 }
+    :north => Place { ..start, latitude: 60.0 }
     :pole => Place { ..start, latitude: 90.0 }
     // An island that's near a pole reaches the edge already, so there'd be nothing new to see.
     :edge => Place(180.0, start.latitude.clamp(-45.0, 45.0))
