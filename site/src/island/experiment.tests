@@ -178,3 +178,9 @@ test "a close-up has the drawn island and the true one at the same scale" {
     expect inked_area(strokes(tab, ".{map.name} .reading .truth")).is_near(square_area, 0.003)
   }
 }
+
+test "an island runs off Mercator before it reaches the pole, and off no other map" {
+  tab = square_at(0, each(77, 90))
+  expect tab.texts(css("#island .mercator .detail")) == ["Angles are true · runs off the map"]
+  expect tab.count(css(".detail"), showing: "runs off") == 1
+}

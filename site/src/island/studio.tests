@@ -100,3 +100,14 @@ test "a saved island that's damaged is passed over" {
   tab.reload()
   expect facts(tab)[1] == "32" and not tab.is_visible("Yours")
 }
+
+test "a coast that overshoots its start is launched as it was shown" {
+  tab = open_studio()
+  click_corners(tab, [
+    (200.0, 100.0), (400.0, 100.0), (500.0, 200.0), (500.0, 400.0), (400.0, 500.0),
+    (200.0, 500.0), (100.0, 400.0), (100.0, 200.0), (320.0, 60.0),
+  ])
+  expect status(tab).ends_with("with 7 corners.")
+  tab.click("Launch")
+  expect facts(tab)[1] == "7"
+}

@@ -1,4 +1,5 @@
 import test_tabs { BrowserTab, css, open_blank_tab, open_tab, wait }
+import ../pointing { inked_area, strokes }
 
 with test_tabs
 
@@ -59,4 +60,23 @@ test "the globe stays still for a reader who asks for less motion" {
   at_first = solmara(tab)
   wait(100ms)
   expect solmara(tab) == at_first
+}
+
+test "however the globe was spun, it unrolls into the same map that the experiments use" {
+  tab = open_tab("/")
+  wait(100ms)
+  scroll_chapters(tab, 2.0)
+  expect solmara(tab) == tab.attribute(css("#island .mercator .solmara"), "d")
+}
+
+test "on Gall–Peters, every circle takes the ink of one that's 1,200 km wide" {
+  tab = open_tab("/")
+  scroll_chapters(tab, 3.0)
+  circles = strokes(tab, "#stage .circles")
+  expect circles.size == 30
+
+  // Each is drawn with 30 sides, so it covers 15 sin(12°) (600 / 6,371)².
+  for i in 0..30 {
+    expect inked_area(circles[i..i + 1]).is_near(0.02766, 0.0001)
+  }
 }

@@ -81,3 +81,15 @@ test "both ends can be tied to one port" {
   expect length(tab) == "0 km"
   expect tab.count(css(".detail"), showing: "Both pins are in the same place") == 6
 }
+
+test "the globe shows the ruler of whichever map is large" {
+  tab = open_page()
+  expect ruler_bow(tab) > 0.4
+  tab.click(css("#string .polar button"))
+  expect ruler_bow(tab) < 0.1
+}
+
+// How near the ruler comes to the middle of the globe, which is also the middle of the string.
+fn ruler_bow(tab: BrowserTab) -> F64 {
+  strokes(tab, "#string .globe .ruler")[0].map(((x, y)) => x.hypot(y)).min() else panic("no ruler")
+}
