@@ -29,6 +29,9 @@ pub view Chapter(map: Projection) {
         share={scenery.area_on(:hrimland, map) / scenery.area_on(:solmara, map)}
       />
     </div>
+    if Projection.all.last() == map {
+      <p class="cue"><Icon name={icons.arrow_down}/>"Now test all six yourself"</p>
+    }
   </section>
 }
 
