@@ -1,7 +1,16 @@
 import ./drawing/layers
+import ./island/controls
 import ./island/experiment as island
+import ./island/island as islands { Island }
+import ./island/state
+import ./island/studio
 import ./story/story { Story }
 import ./string/experiment as string
+
+// Once the page has started, only the islands' buttons and the drawing dialog can swap the island
+// for another. No drag, slider or voyage can, and nor can any handler or task that's added later.
+claim never uses state.choose except [controls.Choice, studio.Easel]
+claim never uses Island.new except [state.choose, state.first_island]
 
 view Page() {
   <main class="dark">

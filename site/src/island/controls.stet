@@ -1,6 +1,7 @@
 // The island's true figures, and the controls that choose and move it.
 import ../geometry/sphere { Place }
 import ../wording
+import ./helm
 import ./outline { Outline }
 import ./ready_made { ReadyMade }
 import ./state
@@ -24,19 +25,19 @@ pub view Controls() {
     limit={90}
     degrees={@center.latitude}
     text={wording.latitude(@center.latitude)}
-    on.slide={state.move_to(Place { ..@center, latitude: value })}
+    on.slide={helm.move_to(Place { ..@center, latitude: value })}
   />
   <Slider
     label="Longitude"
     limit={180}
     degrees={@center.longitude}
     text={wording.longitude(@center.longitude)}
-    on.slide={state.move_to(Place { ..@center, longitude: value })}
+    on.slide={helm.move_to(Place { ..@center, longitude: value })}
   />
   <div class="choices" role="group" aria-label="Sail to">
     <span>"Sail to"</span>
     for destination in Destination.all {
-      <button on.click={state.sail_to(destination.from(@center))}>{destination.title}</button>
+      <button on.click={helm.sail_to(destination.from(@center))}>{destination.title}</button>
     }
   </div>
 }

@@ -9,6 +9,7 @@ import ../geometry/figure { Figure }
 import ../geometry/projection { Projection }
 import ../geometry/sphere { Place }
 import ./controls { Controls }
+import ./helm
 import ./reading { Reading }
 import ./state
 
@@ -24,7 +25,7 @@ pub view Experiment() {
       <Globe
         focus={state.current.center}
         label="The island as it truly is"
-        on.gesture={state.follow(value)}
+        on.gesture={helm.follow(value)}
       >
         view overlay(frame) {
           <Shape
@@ -38,7 +39,7 @@ pub view Experiment() {
     view controls() { <Controls/> }
     view maps() {
       for survey in state.surveys {
-        <MapCard map={survey.map} large={edit @large} on.gesture={state.follow(value)}>
+        <MapCard map={survey.map} large={edit @large} on.gesture={helm.follow(value)}>
           view overlay() {
             if @large == survey.map {
               <layers.Names

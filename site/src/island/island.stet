@@ -4,6 +4,7 @@ import ../geometry/sphere { Frame, Place, Vector }
 import ./outline { Outline }
 
 pub type Island { pub readonly outline: Outline, pub readonly center: Place }
+  claim every method { identical(@outline, old @outline) }
 
 pub fn Island.new(take outline: Outline, center: Place) -> Island { Island { outline, center } }
 
@@ -25,7 +26,6 @@ pub fn Island.spot_at(self, place: Place) -> Vector {
 
 // The island comes round again if it goes over the map's edge, and stops if it reaches a pole.
 pub fn Island.move_to(edit self, place: Place) {
-  claim identical(@outline, old @outline)
   claim identical(@true_area(), old @true_area())
   claim @corners().size == (old @corners()).size
 

@@ -1,21 +1,17 @@
-// The reader's island, and the ways that it's moved.
+// The reader's island. Only this file can change it, and app.stet has claims about who may ask.
+// So keep this file small, and put a new way of moving the island in helm.stet.
 import json { Json }
 import storage
-import ../bench/pad { Gesture }
 import ../geometry/figure
-import ../geometry/sphere { Place, Vector }
-import ../motion
+import ../geometry/sphere { Place }
 import ./island { Island }
 import ./outline { Dot, Outline }
 import ./ready_made { ReadyMade }
 import ./sketch
 import ./survey
-import ./voyages { Voyage }
 
-const home = Place(-28.0, 0.0)
-
-// `spot` is the part of the outline that's held. `before` is where a cancel puts it back.
-type Grip { spot: Vector, before: Place }
+// A new island starts on open sea at the equator, where it looks most like its drawing.
+pub const home = Place(-28.0, 0.0)
 
 data Drawing { dots: List<Dot> = [] } where dots.size <= sketch.most_corners
 Drawing is Json
@@ -23,59 +19,24 @@ Drawing is Json
 live saved = storage.slot("island", Drawing {})
 pub live drawn: Outline? = some(Outline(@saved.value.dots)) catch _ { none }
 
-pub var current = Island(@drawn else ReadyMade.cat.outline(), home)
-var grip: Grip? = none
-var voyage: Voyage? = none
+pub var current = first_island()
 
 pub live traced = figure.shape(@current.corners())
 pub live surveys = survey.on_every_map(@current)
 
+fn first_island() -> Island { Island(@drawn else ReadyMade.cat.outline(), home) }
+
 pub fn choose(shape: Outline) { @current = Island(shape, @current.center) }
 
-// A new island starts on open sea at the equator, where it looks most like its drawing.
-pub fn launch(dots: [Dot]) {
+pub fn choose_drawing(dots: [Dot]) {
   choose(Outline(dots))
-  move_to(home)
   @saved.set(Drawing { dots })
 }
 
-pub fn move_to(place: Place) {
-  @voyage = none
+pub fn put_at(place: Place) {
+  claim identical(@current.outline, old @current.outline)
+  claim identical(@current.true_area(), old @current.true_area())
+  claim @current.corners().size == (old @current.corners()).size
+
   @current.move_to(place)
-}
-
-pub fn sail_to(goal: Place) {
-  if motion.is_reduced() { move_to(goal) } else { @voyage = Voyage { from: @current.center, goal } }
-}
-
-task sail {
-  run while @voyage is not none
-
-  await motion.each_frame(seconds => {
-    var trip = @voyage else return
-    trip.elapsed += seconds
-    @current.move_to(trip.position())
-    @voyage = if trip.is_over() { none } else { trip }
-  })
-}
-
-pub fn follow(gesture: Gesture) {
-  match gesture {
-    :press(place) => (@grip, @voyage) = (grip_at(place), none)
-    :drag(place) => carry_to(place)
-    :release(place) => {
-      carry_to(place)
-      @grip = none
-    }
-    :cancel => if @grip.take() is some(held) { move_to(held.before) }
-  }
-}
-
-fn grip_at(place: Place) -> Grip {
-  Grip { spot: @current.spot_at(place), before: @current.center }
-}
-
-fn carry_to(place: Place) {
-  spot = @grip?.spot else return
-  move_to(sphere.center_to_put(spot, place))
 }

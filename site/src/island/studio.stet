@@ -4,6 +4,7 @@ import extra/undo
 import widgets/dialog
 import ../wording
 import ./board { Board }
+import ./helm
 import ./outline { Dot, Outline }
 import ./sketch { Sketch }
 import ./state
@@ -17,7 +18,8 @@ fn redraw(next: Sketch) {
 }
 
 fn launch() {
-  state.launch(@drawing.coast()) catch _ { return }
+  state.choose_drawing(@drawing.coast()) catch _ { return }
+  helm.move_to(state.home)
   redraw(Sketch())
   @is_open = false
 }

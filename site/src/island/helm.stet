@@ -1,0 +1,58 @@
+// The ways that the island is moved. They're kept apart from the island's var, so that all of them
+// have to go through `state.put_at`, which is proved to keep its outline.
+import ../bench/pad { Gesture }
+import ../geometry/sphere { Place, Vector }
+import ../motion
+import ./state
+import ./voyages { Voyage }
+
+// `spot` is the part of the outline that's held. `before` is where a cancel puts it back.
+type Grip { spot: Vector, before: Place }
+
+var grip: Grip? = none
+var voyage: Voyage? = none
+
+pub fn move_to(place: Place) {
+  @voyage = none
+  state.put_at(place)
+}
+
+pub fn sail_to(goal: Place) {
+  if motion.is_reduced() {
+    move_to(goal)
+  } else {
+    @voyage = Voyage { from: state.current.center, goal }
+  }
+}
+
+task sail {
+  run while @voyage is not none
+
+  await motion.each_frame(seconds => {
+    var trip = @voyage else return
+    trip.elapsed += seconds
+    state.put_at(trip.position())
+    @voyage = if trip.is_over() { none } else { trip }
+  })
+}
+
+pub fn follow(gesture: Gesture) {
+  match gesture {
+    :press(place) => (@grip, @voyage) = (grip_at(place), none)
+    :drag(place) => carry_to(place)
+    :release(place) => {
+      carry_to(place)
+      @grip = none
+    }
+    :cancel => if @grip.take() is some(held) { move_to(held.before) }
+  }
+}
+
+fn grip_at(place: Place) -> Grip {
+  Grip { spot: state.current.spot_at(place), before: state.current.center }
+}
+
+fn carry_to(place: Place) {
+  spot = @grip?.spot else return
+  move_to(sphere.center_to_put(spot, place))
+}

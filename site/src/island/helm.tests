@@ -1,0 +1,115 @@
+import test_tabs { BrowserTab, css, wait }
+import ../geometry/projection { Projection }
+import ../pointing { drag_on, inked_area, open_page, pad_of, spot, strokes }
+
+with test_tabs
+
+// No ready-made island has this one's area or its five corners, so a swap for any of them shows.
+// It's a square with a quarter cut out. A square that's 2h across covers 4 asin(h² / (h² + R²)).
+const pennant = `{"dots":[{"x":100,"y":100},{"x":500,"y":100},{"x":300,"y":300},{"x":500,"y":500},{"x":100,"y":500}]}`
+
+const pennant_area = 0.178090
+
+fn open_pennant() -> BrowserTab {
+  tab = open_page()
+  tab.store(:local, "island", pennant)
+  tab.click("Yours")
+  tab.set_frame_rate(4)
+  tab
+}
+
+fn position(tab: BrowserTab) -> Text { tab.texts(css(".position")).join(", ") }
+
+fn expect_pennant(tab: BrowserTab) {
+  expect tab.texts(css("#island .facts dd")) == ["7.23 million km²", "5"]
+  expect tab.attribute("Yours", "aria-pressed") == "true"
+  expect inked_area(strokes(tab, "#island .gall_peters .pad .island")).is_near(pennant_area, 0.001)
+}
+
+test "a drag keeps her island, on every map and on the globe" {
+  tab = open_pennant()
+  for map in Projection.all {
+    drag_on(tab, "island", map, (60, -20), (175, 70))
+    expect position(tab) == "70° N, 175° E"
+    expect_pennant(tab)
+    tab.type("Longitude", "-90")
+  }
+
+  wait(1s)
+  tab.point_at(css("#island .globe .pad"), 0.0, 0.0)
+  tab.pointer_down()
+  tab.point_at(css("#island .globe .pad"), 0.0, 5000.0)
+  tab.pointer_up()
+  expect position(tab) == "40° N, 90° W"
+  expect_pennant(tab)
+}
+
+test "a canceled drag puts her own island back" {
+  tab = open_pennant()
+  (pad, (x, y)) = (pad_of("island", :mercator), spot(:mercator, 100, 60))
+  tab.finger_down(pad, spot(:mercator, -28, 0).0, 0.0)
+  tab.finger_move(pad, x, y)
+  expect position(tab) == "60° N, 100° E"
+  expect_pennant(tab)
+  tab.cancel_touch()
+  expect position(tab) == "0°, 28° W"
+  expect_pennant(tab)
+}
+
+test "the sliders keep her island, right up to their ends" {
+  tab = open_pennant()
+  for (slider, degrees) in [
+    ("Longitude", "180"), ("Latitude", "90"), ("Longitude", "-180"), ("Latitude", "-90"),
+  ] {
+    tab.type(slider, degrees)
+    expect_pennant(tab)
+  }
+
+  expect position(tab) == "90° S, 180°"
+}
+
+const tour = [
+  ("North", "60° N, 28° W"), ("Pole", "90° N, 28° W"), ("Edge", "45° N, 180°"),
+  ("Equator", "0°, 180°"),
+]
+
+test "a voyage keeps her island at every frame" {
+  set_time_limit(120s)
+  tab = open_pennant()
+  for (button, arrival) in tour {
+    tab.click(button)
+    for _ in 0..24 {
+      wait(250ms)
+      expect_pennant(tab)
+    }
+
+    expect position(tab) == arrival
+  }
+}
+
+test "with less motion, a voyage arrives at once and keeps her island" {
+  tab = open_pennant()
+  tab.set_reduced_motion(true)
+  for (button, arrival) in tour {
+    tab.click(button)
+    expect position(tab) == arrival
+    expect_pennant(tab)
+  }
+}
+
+test "an island that's chosen during a drag or a voyage isn't swapped back when that ends" {
+  tab = open_pennant()
+  tab.click("Star")
+  tab.finger_down(pad_of("island", :mercator), spot(:mercator, -28, 0).0, 0.0)
+  tab.press_in("Yours", "enter")
+  tab.cancel_touch()
+  expect_pennant(tab)
+
+  tab.click("Star")
+  tab.click("North")
+  wait(1s)
+  tab.click("Yours")
+  wait(5s)
+  expect position(tab) == "60° N, 28° W"
+  expect_pennant(tab)
+}
