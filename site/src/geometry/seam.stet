@@ -108,16 +108,36 @@ spec fn are_opposite(exit: Mark, entry: Mark) -> Bool {
   exit.east.abs() == edge and entry.east == -exit.east and entry.north == exit.north
 }
 
+// A step as it is on the globe, where one lap is the same as another.
+spec data Step { east: Int, north: Int, eastward: Int, northward: Int }
+
+spec fn step_between(from: Mark, to: Mark) -> Step {
+  Step {
+    east: from.east.floor_mod(360_000_000),
+    north: from.north,
+    eastward: to.east - from.east,
+    northward: to.north - from.north,
+  }
+}
+
+spec fn steps_along(marks: [Mark]) -> [Step] {
+  range_list(0, marks.size - 1).map(i => step_between(marks[i], marks[i + 1]))
+}
+
 // The track as lines to draw, with a break wherever it crosses the edge.
 pub fn Track.split_line(self) -> List<Piece> {
   // No step is lost, and none is added.
   claim result.sum(piece => piece.marks.size - 1) == @marks.size - 1
+
+  // On the globe, the pieces take exactly the track's steps, in the same order.
+  claim result.flat_map(piece => steps_along(piece.marks)) == steps_along(@marks)
 
   // The line breaks only at the edge, and goes on from the same latitude on the other side.
   claim every i in 1..result.size { are_opposite(result[i - 1].end(), result[i].marks[0]) }
 
   var pieces = List<Piece>(), from = 0
   while from < @marks.size - 1 {
+    invariant pieces.flat_map(piece => steps_along(piece.marks)) == steps_along(@marks)[..from]
     invariant if pieces.last() is some(last) {
       from > 0
         and last.end() == @marks[from].moved_back(@lap_after(from - 1))
@@ -127,7 +147,9 @@ pub fn Track.split_line(self) -> List<Piece> {
     lap = @lap_after(from)
     var to = from + 1
     while to < @marks.size - 1 and @lap_after(to) == lap { to += 1 }
-    pieces.push(Piece { marks: @marks[from..to + 1].map(mark => mark.moved_back(lap)) })
+    piece = Piece { marks: @marks[from..to + 1].map(mark => mark.moved_back(lap)) }
+    prove steps_along(piece.marks) == steps_along(@marks)[from..to]
+    pieces.push(piece)
     from = to
   }
 
