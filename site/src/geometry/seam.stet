@@ -158,12 +158,58 @@ pub fn Track.split_line(self) -> List<Piece> {
 
 fn Track.lap_after(self, index: Int) -> Int { lap_of(@marks[index], @marks[index + 1]) }
 
+// Whether the piece's step from `index` is the same as the ring's, on the globe.
+spec fn Piece.follows(self, ring: Track, index: Int) -> Bool {
+  0 <= index < min(@marks.size, ring.marks.size) - 1
+    and step_between(@marks[index], @marks[index + 1])
+      == step_between(ring.marks[index], ring.marks[index + 1])
+}
+
+// Whether the piece's step from `index` goes straight up or down one side of the map.
+spec fn Piece.runs_along_edge(self, index: Int) -> Bool {
+  0 <= index < @marks.size - 1
+    and @marks[index].east.abs() == edge
+    and @marks[index + 1].east == @marks[index].east
+}
+
 // The inside of a closed track as shapes to fill, from west to east, with one for each lap.
 pub fn Track.split_shape(self) -> List<Piece> {
+  spec whole = @closed_through_pole()
+  spec step_count = whole.marks.size - 1
+
+  // Nothing is left out, on either side of the edge.
+  claim every i in 0..step_count {
+    any piece in result { piece.follows(whole, i) }
+  }
+
+  // Nothing is added but the cut along the edge.
+  claim every piece in result {
+    every i in 0..piece.marks.size - 1 { piece.follows(whole, i) or piece.runs_along_edge(i) }
+  }
+
+  // Nothing is drawn twice.
+  claim every later in 0..result.size {
+    every earlier in 0..later {
+      every i in 0..step_count {
+        result[earlier].runs_along_edge(i) or result[later].runs_along_edge(i)
+      }
+    }
+  }
+
   ring = @closed_through_pole()
+  ring.laps().map(lap => ring.part_in(lap))
+}
+
+// The laps that the track has a step in, from west to east.
+fn Track.laps(self) -> List<Int> {
+  claim every i in 0..@marks.size - 1 { result.has(@lap_after(i)) }
+  claim every later in 0..result.size {
+    every earlier in 0..later { result[earlier] < result[later] }
+  }
+
   var laps = Set<Int>()
-  for i in 0..ring.marks.size - 1 { laps.add(ring.lap_after(i)) }
-  laps.keys().sorted().map(lap => ring.part_in(lap))
+  for i in 0..@marks.size - 1 { laps.add(@lap_after(i)) }
+  laps.keys().sorted()
 }
 
 // Whatever is outside the lap is pressed flat against the edge, where it covers nothing.
@@ -173,6 +219,10 @@ fn Track.part_in(self, lap: Int) -> Piece {
     (drawn, mark) = (result.marks[i], @marks[i])
     east = mark.east - lap * lap_width
     drawn.north == mark.north and drawn.east == max(-edge, min(east, edge))
+  }
+
+  claim every i in 0..@marks.size - 1 {
+    if @lap_after(i) == lap { result.follows(self, i) } else { result.runs_along_edge(i) }
   }
 
   marks = @marks.map(mark => Mark { ..mark, east: mark.moved_back(lap).east.clamp(-edge, edge) })
