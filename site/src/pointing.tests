@@ -60,3 +60,20 @@ pub fn inked_area(shapes: [List<(F64, F64)>]) -> F64 {
 
   twice.abs() / 2.0
 }
+
+// Whether a browser would fill this point. It closes each shape, and fills what they wind round.
+pub fn is_inked(shapes: [List<(F64, F64)>], point: (F64, F64)) -> Bool {
+  (x, y) = point
+  var winding = 0
+  for shape in shapes {
+    for i, a in shape {
+      b = shape[(i + 1) % shape.size]
+      if (a.0 <= x) == (b.0 <= x) { continue }
+      if a.1 + (b.1 - a.1) * (x - a.0) / (b.0 - a.0) > y {
+        winding += if a.0 < b.0 { 1 } else { -1 }
+      }
+    }
+  }
+
+  winding != 0
+}

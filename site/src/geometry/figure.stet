@@ -4,7 +4,12 @@ import ./seam { Mark, Piece, Track }
 import ./sphere { Place, Vector }
 
 // A shape's coast is kept apart from its inside, so that a cut at the edge isn't drawn as coast.
-pub data Figure { lines: List<Piece>, fills: List<Piece> = [], covers_pole: Bool = false }
+pub type Figure {
+  pub readonly lines: List<Piece>,
+  pub readonly fills: List<Piece> = [],
+  pub readonly covers_pole: Bool = false,
+}
+  claim every piece in @fills { piece.end() == piece.marks[0] }
 
 // Joins the stops by shortest routes. No two in a row may be at opposite ends of the globe.
 pub fn line(stops: [Vector]) -> Figure {
@@ -12,6 +17,7 @@ pub fn line(stops: [Vector]) -> Figure {
 }
 
 // Joins the corners by shortest routes. A smaller `step` follows those more closely.
+// The shape has to be well within a hemisphere, or it isn't clear which pole is inside it.
 pub fn shape(corners: [Vector], step: Int = seam.longest_step) -> Figure {
   track = trace_through(corners + [corners[0]], step)
   Figure {
@@ -22,6 +28,11 @@ pub fn shape(corners: [Vector], step: Int = seam.longest_step) -> Figure {
 }
 
 fn trace_through(stops: [Vector], step: Int) -> Track {
+  require stops.size > 0
+
+  claim result.start() == Stop.at(stops[0]).mark
+  claim seam.coincide(result.end(), Stop.at(stops[stops.size - 1]).mark)
+
   marked = stops.map(stop => Stop.at(stop))
   var track = Track(marked[0].mark)
   for i in 1..marked.size { follow(edit track, marked[i - 1], marked[i], step) }
@@ -37,6 +48,8 @@ fn Stop.at(vector: Vector) -> Stop { Stop { vector, mark: mark_at(Place.under(ve
 const shortest_leg = 1e-7
 
 fn follow(edit track: Track, from: Stop, to: Stop, step: Int) {
+  claim track.start() == old track.start() and seam.coincide(track.end(), to.mark)
+
   gap = max((to.mark.east - from.mark.east).abs(), (to.mark.north - from.mark.north).abs())
   if gap <= step or (to.vector - from.vector).length() < shortest_leg {
     track.go_to(to.mark)

@@ -1,4 +1,7 @@
 import math { pi }
+import ../island/outline { Outline }
+import ../pointing { is_inked }
+import ../world/lands
 import ./samples { AnyPlace }
 
 const fine = seam.degree / 4
@@ -36,4 +39,49 @@ test "a cap over the South Pole is a ring round the polar map, and endless on Me
   cap = shape(List.filled_by(720, i => Place(F64(i) / 2.0, -60.0).vector()), step: fine)
   expect cap.area_on(:mercator) is none
   expect (cap.area_on(:polar) else 0.0).is_near(pi * pi * pi * 11.0 / 36.0, 1e-3)
+}
+
+fn Figure.is_filled_at(self, place: Place) -> Bool {
+  pieces = @fills.map(piece => places_along(piece).map(mark => (mark.longitude, mark.latitude)))
+  is_inked(pieces, (place.longitude, place.latitude))
+}
+
+fn is_well_within_hemisphere(corners: [Vector]) -> Bool {
+  var middle = corners[0]
+  for corner in corners[1..] { middle += corner }
+  corners.all(corner => sphere.angle_between(middle, corner).to_degrees() < 80.0)
+}
+
+test "every land, and an island that fills the whole board, is small enough to trace" {
+  largest = Outline(outline.dots_at([
+    (0, 0),
+    (outline.board_size, 0),
+    (outline.board_size, outline.board_size),
+    (0, outline.board_size),
+  ]))
+  expect is_well_within_hemisphere(largest.corners)
+  for coast in lands.coasts() { expect is_well_within_hemisphere(coast.corners) }
+}
+
+test "a triangle is filled at just the places inside it" (a: AnyPlace, b: AnyPlace, c: AnyPlace) {
+  corners = [a, b, c].map(corner => corner.place().vector())
+  volume = corners[0].dot(corners[1].cross(corners[2]))
+
+  // Three corners on one great circle have no inside.
+  if volume.abs() < 1e-9 or not is_well_within_hemisphere(corners) { return }
+  traced = shape(corners)
+  inward =
+    List.filled_by(3, i => (corners[i].cross(corners[(i + 1) % 3]) / volume).normalize_or_zero())
+  for latitude in [-88.0, -55.0, -20.0, 20.0, 55.0, 88.0] {
+    for longitude in [-179.0, -110.0, -35.0, 35.0, 110.0, 179.0] {
+      place = Place(longitude, latitude)
+      depth = inward.map(side => side.dot(place.vector())).min() else panic("it has no sides")
+      if depth.abs() > 0.002 { expect traced.is_filled_at(place) == (depth > 0.0) }
+    }
+  }
+
+  coast = traced.lines.flat_map(places_along)
+  for corner in [a, b, c] {
+    expect coast.any(place => place.km_to(corner.place()) < 0.001)
+  }
 }

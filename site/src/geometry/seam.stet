@@ -44,21 +44,33 @@ fn Mark.moved_back(self, laps: Int) -> Mark { Mark { ..self, east: @east - laps 
 
 pub fn Track.new(start: Mark) -> Track { Track { marks: [start] } }
 
-fn Track.end(self) -> Mark { @marks[@marks.size - 1] }
+pub fn Track.start(self) -> Mark { @marks[0] }
 
-// Whether `longer` is `track` and then some marks that go no further east or west than they must.
-// A detour across the map would be a streak too, however small its steps were.
+pub fn Track.end(self) -> Mark { @marks[@marks.size - 1] }
+
+// Whether two marks are at one place on the globe, though they may be whole laps apart.
+pub spec fn coincide(a: Mark, b: Mark) -> Bool {
+  a.north == b.north and (a.east - b.east).floor_mod(lap_width) == 0
+}
+
+spec fn is_between(mark: Mark, a: Mark, b: Mark) -> Bool {
+  min(a.east, b.east) <= mark.east <= max(a.east, b.east)
+    and min(a.north, b.north) <= mark.north <= max(a.north, b.north)
+}
+
+// Whether `longer` is `track` and then some marks that go no further in any direction than they
+// must. A detour across the map would be a streak too, however small its steps were.
 spec fn extends_directly(longer: Track, track: Track) -> Bool {
-  (from, to, kept) = (track.end().east, longer.end().east, track.marks.size)
+  kept = track.marks.size
   kept <= longer.marks.size and every i in 0..longer.marks.size {
     mark = longer.marks[i]
-    if i < kept { mark == track.marks[i] } else { min(from, to) <= mark.east <= max(from, to) }
+    if i < kept { mark == track.marks[i] } else { is_between(mark, track.end(), longer.end()) }
   }
 }
 
 // Goes on to `goal` the short way round, even if that's over the edge.
 pub fn Track.go_to(edit self, goal: Mark) {
-  claim @end().north == goal.north and (@end().east - goal.east).floor_mod(lap_width) == 0
+  claim coincide(@end(), goal)
   claim (@end().east - (old @end()).east).abs() <= edge
   claim extends_directly(self, old self)
 
@@ -176,6 +188,10 @@ spec fn Piece.runs_along_edge(self, index: Int) -> Bool {
 pub fn Track.split_shape(self) -> List<Piece> {
   spec whole = @closed_through_pole()
   spec step_count = whole.marks.size - 1
+  proved require coincide(@end(), @start())
+
+  // A browser closes a shape with a straight side, which would be a streak if it had any length.
+  claim every piece in result { piece.end() == piece.marks[0] }
 
   // Nothing is left out, on either side of the edge.
   claim every i in 0..step_count {
@@ -197,7 +213,12 @@ pub fn Track.split_shape(self) -> List<Piece> {
   }
 
   ring = @closed_through_pole()
-  ring.laps().map(lap => ring.part_in(lap))
+  pieces = ring.laps().map(lap => ring.part_in(lap))
+  prove every i in 0..ring.marks.size - 1 {
+    ring.laps().find(ring.lap_after(i)) is some(own) and pieces[own].follows(ring, i)
+  }
+
+  pieces
 }
 
 // The laps that the track has a step in, from west to east.
@@ -232,12 +253,26 @@ fn Track.part_in(self, lap: Int) -> Piece {
 // A closed track that goes round a pole ends a whole lap from where it began.
 pub fn Track.circles_pole(self) -> Bool { @end().east != @marks[0].east }
 
+// Whether a step goes along the pole at `north`, or along the meridian at one of the track's ends.
+// Those are one and the same meridian on the globe, so a way out and back by them encloses nothing.
+spec fn closes_by_pole(a: Mark, b: Mark, track: Track, north: Int) -> Bool {
+  (a.north == north and b.north == north)
+    or (a.east == b.east and (a.east == track.start().east or a.east == track.end().east))
+}
+
 // Closes such a track along the top or the bottom of the map, whichever it comes nearer to.
 fn Track.closed_through_pole(self) -> Track {
+  proved require coincide(@end(), @start())
+
+  claim result.end() == result.start()
+  claim result.marks.starts_with(@marks)
+  claim if @end() == @start() { result.marks == @marks }
+  claim every i in @marks.size..result.marks.size {
+    closes_by_pole(result.marks[i - 1], result.marks[i], self, @nearer_pole())
+  }
+
   if not @circles_pole() { return self }
-  (start, end) = (@marks[0], @end())
-  nearest = @marks.max_by(mark => mark.north.abs()) else start
-  north = if nearest.north > 0 { pole } else { -pole }
+  (start, end, north) = (@start(), @end(), @nearer_pole())
 
   // A meridian can curve sharply as it reaches a pole, so it gets a mark just short of that.
   almost = north - north / 128
@@ -245,4 +280,17 @@ fn Track.closed_through_pole(self) -> Track {
   for latitude in [almost, north] { ring.walk_to(Mark { ..end, north: latitude }) }
   for latitude in [north, almost, start.north] { ring.walk_to(Mark { ..start, north: latitude }) }
   ring
+}
+
+// A coast that's well within a hemisphere always comes nearer to the pole that it encloses.
+fn Track.nearer_pole(self) -> Int {
+  claim result.abs() == pole
+  claim any nearest in @marks {
+    every mark in @marks {
+      mark.north.abs() <= if result > 0 { nearest.north } else { -nearest.north }
+    }
+  }
+
+  nearest = @marks.max_by(mark => mark.north.abs()) else @start()
+  if nearest.north > 0 { pole } else { -pole }
 }
