@@ -1,5 +1,5 @@
 // Helpers for page tests that point at maps and read their drawings back.
-import test_tabs { BrowserTab, css, open_tab }
+import test_tabs { BrowserTab, css, open_tab, wait }
 import ./drawing/paths
 import ./geometry/projection { Projection }
 import ./geometry/sphere { Place }
@@ -9,6 +9,11 @@ pub fn open_page() -> BrowserTab {
   tab = open_tab("/")
   tab.click(css("#stage"))
   tab
+}
+
+pub fn scroll_chapters(tab: BrowserTab, count: F64) {
+  tab.scroll_by(css("#stage"), 0.0, count * tab.bounding_box(css("#globe")).height)
+  wait(50ms)
 }
 
 pub fn pad_of(bench: Str, map: Projection) -> Text { css("#{bench} .{map.name} .pad") }
@@ -30,9 +35,12 @@ pub fn drag_on(tab: BrowserTab, bench: Str, map: Projection, from: (Int, Int), t
   tab.pointer_up()
 }
 
-// Each unbroken stroke of a path, in radii of the globe and with y pointing up.
 pub fn strokes(tab: BrowserTab, selector: Str) -> List<List<(F64, F64)>> {
-  path = tab.attribute(css(selector), "d") else panic("it isn't a path")
+  read_path(tab.attribute(css(selector), "d") else panic("it isn't a path"))
+}
+
+// Each unbroken stroke of a path, in radii of the globe and with y pointing up.
+pub fn read_path(path: Str) -> List<List<(F64, F64)>> {
   path.split('M').list()[1..].map(stroke => stroke.split('L').list().map(read_point))
 }
 
@@ -49,6 +57,9 @@ pub fn longest_jump(stroke: [(F64, F64)]) -> F64 {
 
   longest
 }
+
+// The same for a filled shape, counting the side that a browser closes it with.
+pub fn longest_side(shape: [(F64, F64)]) -> F64 { longest_jump(shape + [shape[0]]) }
 
 pub fn inked_area(shapes: [List<(F64, F64)>]) -> F64 {
   var twice = 0.0

@@ -1,12 +1,7 @@
 import test_tabs { BrowserTab, css, open_blank_tab, open_tab, wait }
-import ../pointing { inked_area, strokes }
+import ../pointing { inked_area, scroll_chapters, strokes }
 
 with test_tabs
-
-fn scroll_chapters(tab: BrowserTab, count: F64) {
-  tab.scroll_by(css("#stage"), 0.0, count * tab.bounding_box(css("#globe")).height)
-  wait(50ms)
-}
 
 fn caption(tab: BrowserTab) -> Text { tab.texts(css("#stage-caption"))[0] }
 
