@@ -22,8 +22,12 @@ pub fn are_close(a: Mark, b: Mark) -> Bool {
 // A part of a line or of a shape, which is ready to draw.
 pub type Piece { pub readonly marks: List<Mark> }
   claim @marks.size > 0
-  claim every mark in @marks { -edge <= mark.east <= edge }
-  claim every i in 1..@marks.size { are_close(@marks[i - 1], @marks[i]) }
+  // The limits are written out, so that a slip in the code's constants can't loosen them too.
+  claim every mark in @marks { mark.east.abs() <= 180_000_000 }
+  claim every i in 1..@marks.size {
+    (from, to) = (@marks[i - 1], @marks[i])
+    (to.east - from.east).abs() <= 3_000_000 and (to.north - from.north).abs() <= 3_000_000
+  }
 
 pub fn Piece.end(self) -> Mark { @marks[@marks.size - 1] }
 
@@ -284,7 +288,7 @@ fn Track.closed_through_pole(self) -> Track {
 
 // A coast that's well within a hemisphere always comes nearer to the pole that it encloses.
 fn Track.nearer_pole(self) -> Int {
-  claim result.abs() == pole
+  claim result.abs() == 90_000_000
   claim any nearest in @marks {
     every mark in @marks {
       mark.north.abs() <= if result > 0 { nearest.north } else { -nearest.north }
