@@ -16,15 +16,21 @@ The drawing board, the sliders and the lists of ports all work from the keyboard
 ## The rules that it keeps
 
 **Moving an island never changes its true area or its number of corners.**
-- Proved: a move leaves the island's outline, and the area that was measured from it, exactly as they were. Wherever it's put, it has as many corners as its outline.
-- Only tested: that the area was measured correctly, and that the corners still enclose it in their new place.
+- Proved: a move leaves the page's island with exactly the outline and the area that it had. Wherever it's put, it has as many corners as its outline.
+- Checked by the compiler: drags, cancels, sliders and voyages can change the island only by that move. Only the islands' buttons and the drawing dialog can choose another.
+- Where that stops: island/state.stet owns the island, so a function that's added to that small file could still replace it. The proof relies on Stet's experimental model of a page's vars.
+- Only tested: that the island goes where it's sent, that its area was measured correctly, that the corners still enclose it there, and that the page prints and draws the same island through each kind of move.
 
-**Shapes that cross the map's edge are split there, with no streak across the page.**
-- Proved, in longitude and latitude: every piece of a line or a shape stays between the map's two sides, and never steps more than 3°. A line goes from each stop to the next the short way round, with no detour east or west. Splitting a line keeps its number of steps, and it breaks only at the edge, where it goes on from the same latitude on the other side.
-- Only tested: that the stops follow shortest routes, that a shape's pieces add up to the whole of it, that a shape over a pole is filled on the right side, and all the drawing that comes after the split.
+**Shapes that cross the map's edge are split there, with no streak across the page.** The proofs are in longitude and latitude.
+- Proved of every piece: it stays between the map's two sides, and never steps more than 3° either way. A line goes on to each point that it's given the short way round, with no detour.
+- Proved of a split line: its pieces take exactly the steps of the whole line, in order, at the same places on the globe. It breaks only at the edge, and goes on from the same latitude on the other side.
+- Proved of a split shape: every step of its coast is in a piece, and apart from steps along the edge, none is added or drawn twice. Every filled piece ends where it began, so closing it draws nothing. A coast that circles a pole is closed along one meridian and the pole that it comes nearer to, and any other coast is left as it is.
+- Where that stops: the proofs start from the points that tracing a coast gives, and end at the pieces. The nearer pole is the right one only for a shape that's well within a hemisphere, as a test finds the lands and the whole drawing board to be.
+- Only tested: that tracing visits every corner by shortest routes, that the ink falls inside the coast, and all the drawing that comes after the split. For the story, tests look for long strides and misplaced ink in every land at each twentieth of a chapter, and for long strides in every path on the page's own picture at each quarter.
 
-**A map is described as preserving area or angles only when its projection does.**
-- Only tested: the labels come from one table. The tests measure each projection at every 5°, and require a label exactly when the measurements bear it out. A picture that's partway between two maps has no label. The story's prose is written by hand.
+**A map is described as preserving area or angles only when its projection does.** None of this is proved.
+- Only tested: the labels come from one table. The tests measure each projection at every 5°, and require a label exactly when the measurements bear it out. A picture that's partway between two maps has no label.
+- Only tested: each sentence of a map's chapter is read off the page and measured on that map, as is the ending's sentence about Mercator's angles. A new or reworded one fails until it's given a measurement in story/chapters.tests. Whether a measurement captures its sentence is left to whoever writes it, and the history isn't checked.
 
 Page tests also read the figures and the drawn paths back, and compare them with answers that were worked out separately.
 
