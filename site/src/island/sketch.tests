@@ -43,3 +43,23 @@ test "a scribble stops growing once the sketch is full" {
   scribble = sketch_of(List.filled_by(1000, i => Dot { x: i * 37 % 600, y: i * 91 % 600 }))
   expect scribble.is_full() and scribble.dots.size == 600
 }
+
+test "a last click that just misses the first corner doesn't cost half of the island" {
+  square = sketch_of(outline.dots_at([
+    (50, 50), (550, 50), (550, 200), (550, 300), (550, 550), (300, 550), (50, 550), (60, 38),
+  ]))
+
+  expect square.coast() == outline.dots_at([
+    (60, 50), (550, 50), (550, 200), (550, 300), (550, 550), (300, 550), (50, 550),
+  ])
+}
+
+test "a large loop isn't cut off for having few corners" {
+  traced = List.filled_by(20, i => {
+    angle = 0.8 + F64(i) / 4.0
+    from_middle(50.0 * angle.cos() - 200.0, 50.0 * angle.sin())
+  })
+
+  eight = sketch_of(traced + outline.dots_at([(400, 580), (590, 300), (400, 20)]))
+  expect eight.coast() == eight.dots
+}
