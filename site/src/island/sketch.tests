@@ -1,3 +1,5 @@
+import random
+import ../pointing { is_inked }
 import ./outline { Flaw, Outline }
 
 fn sketch_of(dots: [Dot]) -> Sketch {
@@ -62,4 +64,35 @@ test "a large loop isn't cut off for having few corners" {
 
   eight = sketch_of(traced + outline.dots_at([(400, 580), (590, 300), (400, 20)]))
   expect eight.coast() == eight.dots
+}
+
+// Whether each of 2,000 spots, which are scattered over the board, is inside the coast.
+fn land_of(dots: [Dot]) -> List<Bool> {
+  shapes = [dots.map(dot => (F64(dot.x), F64(dot.y)))]
+  var rng = random.new(1)
+  List.filled_by(2000, _ => is_inked(shapes, (rng.float() * 600.0, rng.float() * 600.0)))
+}
+
+// Goes round the board once or a little more, in steps of any length, and sometimes doubles back.
+fn unsteady_ring(seed: u32) -> Sketch {
+  var rng = random.new(seed), ring = Sketch(), angle = 0.0, radius = 180.0
+  (stride, end) = (0.3 + rng.float(), 6.0 + rng.float())
+  while angle < end {
+    ring.add(from_middle(radius * angle.cos(), radius * angle.sin()))
+    angle += (rng.float() - 0.15) * stride
+    radius = (radius + (rng.float() - 0.5) * stride * 200.0).clamp(20.0, 290.0)
+  }
+
+  ring
+}
+
+test "a coast encloses very nearly the land that was drawn" (seed: u32) {
+  set_time_limit(120s)
+  sketch = unsteady_ring(seed)
+  if sketch.coast() == sketch.dots { return }
+  (drawn, kept) = (land_of(sketch.dots), land_of(sketch.coast()))
+  changed = List.filled_by(drawn.size, i => drawn[i] != kept[i]).count(is_changed => is_changed)
+
+  // The ten spots allow for the luck of the scatter.
+  expect changed <= kept.count(is_land => is_land) / 10 + 10
 }
