@@ -83,8 +83,8 @@ fn overlap(a: Int, b: Int, c: Int, d: Int) -> Bool {
   min(a, b) <= max(c, d) and min(c, d) <= max(a, b)
 }
 
-// Its sign says which side of the line from `a` to `b` has `c`, and it's 0 on the line.
-fn turn(a: Dot, b: Dot, c: Dot) -> Int { (b.x - a.x) * (c.y - a.y) - (b.y - a.y) * (c.x - a.x) }
+// Twice the triangle's area. Its sign says which side of the line from `a` to `b` has `c`.
+pub fn turn(a: Dot, b: Dot, c: Dot) -> Int { (b.x - a.x) * (c.y - a.y) - (b.y - a.y) * (c.x - a.x) }
 
 pub fn dots_at(pairs: [(Coordinate, Coordinate)]) -> List<Dot> {
   pairs.map(((x, y)) => Dot { x, y })

@@ -96,3 +96,27 @@ test "a coast encloses very nearly the land that was drawn" (seed: u32) {
   // The ten spots allow for the luck of the scatter.
   expect changed <= kept.count(is_land => is_land) / 10 + 10
 }
+
+test "a coast that runs back over its first side is closed along it" {
+  ring = outline.dots_at([
+    (200, 100), (400, 100), (500, 200), (500, 400), (400, 500), (200, 500), (100, 400), (100, 100),
+  ])
+
+  coast = sketch_of(ring + outline.dots_at([(300, 100)])).coast()
+  expect Outline(coast).area.is_near(Outline(ring).area, 1e-12)
+}
+
+test "a steady hand's loop is untangled, though it overshoots by up to a sixth of a turn" {
+  var rng = random.new(1), tangled = 0
+  for _ in 0..1000 {
+    var ring = Sketch(), radius = 100.0 + rng.float() * 140.0
+    for i in 0..63 + rng.below(12) {
+      radius += (rng.float() - 0.5) * 10.0
+      ring.add(from_middle(radius * (F64(i) / 10.0).cos(), radius * (F64(i) / 10.0).sin()))
+    }
+
+    if outline.first_crossing(ring.coast()) is not none { tangled += 1 }
+  }
+
+  expect tangled == 0
+}

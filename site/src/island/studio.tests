@@ -107,7 +107,9 @@ test "a coast that overshoots its start is launched as it was shown" {
     (200.0, 100.0), (400.0, 100.0), (500.0, 200.0), (500.0, 400.0), (400.0, 500.0),
     (200.0, 500.0), (100.0, 400.0), (100.0, 200.0), (320.0, 60.0),
   ])
-  expect status(tab).ends_with("with 7 corners.")
+  expect tab.attribute(css("#board polygon"), "points")
+    == "257,100 400,100 500,200 500,400 400,500 200,500 100,400 100,200"
+  expect status(tab).ends_with("with 8 corners.")
   tab.click("Launch")
-  expect facts(tab)[1] == "7"
+  expect facts(tab)[1] == "8"
 }
