@@ -113,3 +113,30 @@ test "a coast that overshoots its start is launched as it was shown" {
   tab.click("Launch")
   expect facts(tab)[1] == "8"
 }
+
+test "a sketch that isn't launched yet is still there after a reload" {
+  tab = open_studio()
+  click_corners(tab, small_square)
+  tab.reload()
+  tab.click("Draw your own island")
+  expect status(tab) == "637,000 km², with 4 corners."
+}
+
+test "she's told before a launch replaces the island that she drew earlier" {
+  tab = open_studio()
+  click_corners(tab, small_square)
+  tab.click("Launch")
+  tab.reload()
+  tab.click("Draw your own island")
+  click_corners(tab, small_square[..3])
+  expect status(tab) == "319,000 km², with 3 corners. It will replace your last island."
+}
+
+test "a launch in the middle of a stroke takes the coast that's shown" {
+  tab = open_studio()
+  click_corners(tab, small_square[..3])
+  tab.finger_down(css("#board"), 250.0, 350.0)
+  expect status(tab) == "637,000 km², with 4 corners."
+  tab.press_in("Launch", "enter")
+  expect facts(tab) == ["637,000 km²", "4"]
+}
