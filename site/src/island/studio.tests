@@ -1,3 +1,4 @@
+import random
 import test_tabs { BrowserTab, css }
 import ../pointing { drag_on, open_page }
 
@@ -139,4 +140,58 @@ test "a launch in the middle of a stroke takes the coast that's shown" {
   expect status(tab) == "637,000 km², with 4 corners."
   tab.press_in("Launch", "enter")
   expect facts(tab) == ["637,000 km²", "4"]
+}
+
+type Move = draw | clear | close | reload | change_tabs | launch | launch_in_stroke
+
+// The corners of a wide ring, so that any first few of them make an island.
+fn ring_corner(index: Int) -> (F64, F64) {
+  angle = F64(index) * 0.4
+  (300.0 + 280.0 * angle.cos(), 300.0 + 280.0 * angle.sin())
+}
+
+test "whatever she does, in either of two tabs, her corners are on the board or in her island" {
+  set_time_limit(240s)
+  var rng = random.new(each(1, 2, 3)), moves = Move.all[..] + Move.all
+  rng.shuffle(edit moves)
+  var tab = open_studio(), other = open_studio(), sketched = 0, launched = 0
+  for move in moves {
+    // There's always something to lose.
+    goal = max(sketched + (if move == :draw { 2 } else { 0 }), 3)
+    for i in sketched..goal { click_corners(tab, [ring_corner(i)]) }
+    sketched = goal
+    expect status(tab).contains("replace") == (launched > 0)
+    match move {
+      :draw => {}
+      :clear => {
+        tab.click("Clear")
+        sketched = 0
+      }
+      :close => tab.click("Close")
+      :reload => tab.reload()
+      :change_tabs => (tab, other) = (other, tab)
+      :launch => {
+        tab.click("Launch")
+        (launched, sketched) = (sketched, 0)
+      }
+      :launch_in_stroke => {
+        (x, y) = ring_corner(sketched)
+        tab.finger_down(css("#board"), x, y)
+        tab.press_in("Launch", "enter")
+        tab.finger_up()
+        (launched, sketched) = (sketched + 1, 0)
+      }
+    }
+
+    if tab.count(css("#board")) == 0 {
+      if launched > 0 {
+        tab.click("Yours")
+        expect facts(tab)[1] == "{launched}"
+      }
+
+      tab.click("Draw your own island")
+    }
+
+    expect tab.count(css("#board circle")) == sketched
+  }
 }
