@@ -1,4 +1,5 @@
 // An island that's being drawn, by clicking its corners or by tracing it freehand.
+import json { Json }
 import ./outline { Dot }
 
 pub const most_corners = 600
@@ -8,6 +9,8 @@ const spacing = 9
 
 pub type Sketch { pub readonly dots: List<Dot> }
   claim @dots.size <= most_corners
+
+pub Sketch is Json
 
 pub fn Sketch.new() -> Sketch { Sketch { dots: [] } }
 

@@ -1,5 +1,6 @@
-// The button and the dialog for drawing an island. A sketch outlasts closing the dialog.
+// The button and the dialog for drawing an island. A sketch is kept until it's launched or cleared.
 import icons { Icon }
+import storage
 import extra/undo
 import widgets/dialog
 import ../wording
@@ -10,15 +11,25 @@ import ./sketch { Sketch }
 import ./state
 
 var is_open = false
-var drawing = Sketch()
 var history = undo.History<Sketch>.new()
 
+// Tabs share the sketch, so an old step to undo could erase what was drawn in another.
+live saved = storage.slot("sketch", Sketch(), on.outside_change: @history.clear())
+live drawing = @saved.value
+
 fn redraw(next: Sketch) {
-  if next != @drawing { @history.record(replace(edit @drawing, next)) }
+  if next == @drawing { return }
+  @history.record(@drawing)
+  @saved.set(next)
 }
 
-fn launch() {
-  state.choose_drawing(@drawing.coast()) catch _ { return }
+fn step_back() {
+  var earlier = copy @drawing
+  if @history.undo(edit earlier) { @saved.set(earlier) }
+}
+
+fn launch(coast: [Dot]) {
+  state.choose_drawing(coast) catch _ { panic("a coast with a flaw was launched") }
   helm.move_to(state.home)
   redraw(Sketch())
   @is_open = false
@@ -47,21 +58,21 @@ view Easel() {
       on.draw={redraw(value)}
     />
     <p role="status">
-      {@verdict.text} if @shown.is_full() { " There’s no room for more corners." }
+      {@verdict.text}
+      if @shown.is_full() { " There’s no room for more corners." }
+      if @verdict.is_sound and state.drawn is not none { " It will replace your last island." }
     </p>
     <div class="row">
-      <button
-        class="ghost"
-        disabled={not @history.can_undo()}
-        on.click={@history.undo(edit @drawing)}
-      >
+      <button class="ghost" disabled={not @history.can_undo()} on.click={step_back()}>
         "Undo"
       </button>
       <button class="ghost" disabled={@drawing.dots.is_empty()} on.click={redraw(Sketch())}>
         "Clear"
       </button>
       <button class="ghost end" on.click={@is_open = false}>"Close"</button>
-      <button class="primary" disabled={not @verdict.is_sound} on.click={launch()}>"Launch"</button>
+      <button class="primary" disabled={not @verdict.is_sound} on.click={launch(@coast)}>
+        "Launch"
+      </button>
     </div>
   </dialog.Dialog>
 }

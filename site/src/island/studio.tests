@@ -142,6 +142,32 @@ test "a launch in the middle of a stroke takes the coast that's shown" {
   expect facts(tab) == ["637,000 km²", "4"]
 }
 
+test "Undo can't erase what was drawn in another tab" {
+  (first, second) = (open_studio(), open_studio())
+  click_corners(first, small_square[..2])
+  expect first.is_enabled("Undo")
+  click_corners(second, small_square[2..])
+  expect status(first) == "637,000 km², with 4 corners." and first.is_disabled("Undo")
+}
+
+test "a saved sketch that's damaged, or has too many corners, is passed over" {
+  tab = open_studio()
+  crowded = `{"dots":[` + List<Text>.filled(601, `{"x":1,"y":2}`).join(",") + `]}`
+  for text in ["not JSON", crowded] {
+    tab.store(:local, "sketch", text)
+    expect tab.count(css("#board circle")) == 0
+  }
+}
+
+test "she can still draw and launch when the browser has no room to save" {
+  tab = open_studio()
+  tab.set_storage_full(true)
+  click_corners(tab, small_square)
+  tab.click("Launch")
+  expect facts(tab) == ["637,000 km²", "4"]
+  expect tab.has_text(css("body"), "couldn't be saved")
+}
+
 type Move = draw | clear | close | reload | change_tabs | launch | launch_in_stroke
 
 // The corners of a wide ring, so that any first few of them make an island.
