@@ -184,3 +184,26 @@ test "an island runs off Mercator before it reaches the pole, and off no other m
   expect tab.texts(css("#island .mercator .detail")) == ["Angles are true · runs off the map"]
   expect tab.count(css(".detail"), showing: "runs off") == 1
 }
+
+// It's 336 km across, so it fits inside the part that Mercator cuts off.
+const islet = `{"dots":[{"x":280,"y":280},{"x":322,"y":280},{"x":322,"y":322},{"x":280,"y":322}]}`
+
+fn islet_at(longitude: Int, latitude: Int) -> BrowserTab {
+  tab = square_at(longitude, latitude)
+  tab.store(:local, "island", islet)
+  tab.click("Yours")
+  tab
+}
+
+fn growth_in_close_up(tab: BrowserTab, map: Projection) -> F64 {
+  inked_area(strokes(tab, ".{map.name} .reading .island"))
+    / inked_area(strokes(tab, ".{map.name} .reading .truth"))
+}
+
+test "a small island on a pole looks huge in Mercator's close-up" {
+  expect growth_in_close_up(islet_at(0, 90), :mercator) > 1000.0
+}
+
+test "a small island on a pole is drawn at its true size on Mollweide" {
+  expect growth_in_close_up(islet_at(171, -89), :mollweide).is_near(1.0, 0.03)
+}
