@@ -1,0 +1,46 @@
+import ../drawing/paths
+import ../geometry/sphere { Place }
+import ../pointing { inked_area, longest_side, read_path }
+import ./outline { Coordinate, Outline }
+import ./survey
+
+// Whole numbers in a path, and straight lines for curves, are allowed this much.
+const tolerance = 0.03
+
+fn expect_true_sizes(subject: Island) {
+  traced = figure.shape(subject.corners())
+  for measured in survey.on_every_map(subject) {
+    close = CloseUp(subject, traced, measured.map)
+    in_close_up = read_path(close.apparent.map(piece => paths.through(piece)).join(""))
+    on_map = read_path(paths.fill(traced, :flat(measured.map)))
+    for shape in on_map { expect longest_side(shape) < 0.5 }
+    if measured.growth is some(growth) {
+      printed = growth * subject.true_area()
+      expect (inked_area(in_close_up) / printed).is_near(1.0, tolerance)
+      expect traced.runs_off(measured.map) or (inked_area(on_map) / printed).is_near(1.0, tolerance)
+    } else {
+      expect inked_area(in_close_up) > 50.0 * subject.true_area()
+    }
+  }
+}
+
+const smallest: List<(Coordinate, Coordinate)> = [(280, 280), (320, 280), (320, 320), (280, 320)]
+const thinnest: List<(Coordinate, Coordinate)> = [(0, 0), (600, 586), (600, 600)]
+const largest: List<(Coordinate, Coordinate)> = [(0, 0), (600, 0), (600, 600), (0, 600)]
+
+// This can go right round a pole without covering it, and is then split in three.
+const spiral: List<(Coordinate, Coordinate)> = [
+  (0, 0), (600, 0), (600, 600), (0, 600), (0, 150), (450, 150), (450, 450), (400, 450),
+  (400, 200), (50, 200), (50, 550), (550, 550), (550, 50), (0, 50),
+]
+
+test "from pole to pole, each map and close-up draws an island at the size that's printed" {
+  set_time_limit(120s)
+  shape = Outline(outline.dots_at(each(smallest, thinnest, largest, spiral)))
+  for latitude in -90..=90 {
+    if latitude.abs() < 80 and latitude % 5 != 0 { continue }
+    for longitude in [-28.0, 171.0, 180.0] {
+      expect_true_sizes(Island(shape, Place(longitude, F64(latitude))))
+    }
+  }
+}
