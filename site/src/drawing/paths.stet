@@ -30,8 +30,7 @@ pub fn through(points: [Point]) -> Text {
 pub fn dot(point: Point) -> Text { through([point, point]) }
 
 pub fn fill(shape: Figure, on: Surface) -> Text {
-  pieces = shape.fills.map(figure.places_along)
-  pieces.map(places => through(places.map(place => on.point(place)))).join("")
+  shape.polygons().map(places => through(places.map(place => on.point(place)))).join("")
 }
 
 pub fn line(shape: Figure, on: Surface) -> Text {

@@ -76,6 +76,29 @@ pub fn places_along(piece: Piece) -> List<Place> {
   )
 }
 
+// The places to join with straight lines, for each piece that's filled.
+pub fn Figure.polygons(self) -> List<List<Place>> {
+  @fills.map(piece => {
+    var places = List<Place>()
+    for place in places_along(piece) { step_to(edit places, place) }
+    places
+  })
+}
+
+// Mollweide's meridians curve ever more sharply toward a pole, so the steps have to shrink there.
+fn step_to(edit places: List<Place>, to: Place) {
+  if places.last() is some(from) {
+    from_pole = 90.0 - max(from.latitude.abs(), to.latitude.abs())
+    if (to.latitude - from.latitude).abs() > max(from_pole / 20.0, 0.01) {
+      step_to(edit places, from.toward(to, 0.5))
+      step_to(edit places, to)
+      return
+    }
+  }
+
+  places.push(to)
+}
+
 // The polar map's two sides are joined, so nothing is split there.
 pub fn Figure.is_split_on(self, map: Projection) -> Bool {
   @lines.size > 1 and not @covers_pole and map != :polar

@@ -277,12 +277,10 @@ fn Track.closed_through_pole(self) -> Track {
 
   if not @circles_pole() { return self }
   (start, end, north) = (@start(), @end(), @nearer_pole())
-
-  // A meridian can curve sharply as it reaches a pole, so it gets a mark just short of that.
-  almost = north - north / 128
   var ring = self
-  for latitude in [almost, north] { ring.walk_to(Mark { ..end, north: latitude }) }
-  for latitude in [north, almost, start.north] { ring.walk_to(Mark { ..start, north: latitude }) }
+  ring.walk_to(Mark { ..end, north })
+  ring.walk_to(Mark { ..start, north })
+  ring.walk_to(start)
   ring
 }
 

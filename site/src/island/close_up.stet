@@ -1,7 +1,6 @@
 // The island as a map draws it, laid over its true shape at the same scale.
 import vectors { vec2 }
 import ../drawing/bounds { Bounds }
-import ../drawing/surface { Surface }
 import ../geometry/figure { Figure }
 import ../geometry/projection { Point, Projection }
 import ./island { Island }
@@ -22,10 +21,7 @@ pub fn CloseUp.new(subject: Island, traced: Figure, map: Projection) -> CloseUp 
 
 // The halves of a split island are brought together, or each would be a speck.
 fn apparent_pieces(traced: Figure, map: Projection) -> List<List<Point>> {
-  var pieces = traced.fills.map(piece => figure.places_along(piece).map(place => {
-    if traced.covers_pole { Surface.flat(map).point(place) } else { map.point(place) }
-  }))
-
+  var pieces = traced.polygons().map(places => places.map(place => map.point(place)))
   if traced.is_split_on(map) {
     (east, west) = (Bounds.around(pieces[0]), Bounds.around(pieces[1]))
     gap = (east.reach().x + west.reach().x) / 5.0

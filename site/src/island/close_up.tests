@@ -1,23 +1,34 @@
 import ../drawing/paths
 import ../geometry/sphere { Place }
-import ../pointing { inked_area, longest_side, read_path }
+import ../pointing { inked_area, longest_jump, longest_side, read_path }
 import ./outline { Coordinate, Outline }
 import ./survey
 
-// Whole numbers in a path, and straight lines for curves, are allowed this much.
+// Curves are drawn as short straight lines, which may cost this share of an area.
 const tolerance = 0.03
+
+// A path has whole numbers, so its outline can be half a unit out all the way round.
+fn rounding_of(shapes: [List<(F64, F64)>]) -> F64 {
+  var length = 0.0
+  for shape in shapes {
+    for i in 1..shape.size { length += longest_jump(shape[i - 1..i + 1]) }
+  }
+
+  length * 0.5 / 10_000.0
+}
 
 fn expect_true_sizes(subject: Island) {
   traced = figure.shape(subject.corners())
   for measured in survey.on_every_map(subject) {
     close = CloseUp(subject, traced, measured.map)
-    in_close_up = read_path(close.apparent.map(piece => paths.through(piece)).join(""))
+    in_close_up = close.apparent.map(piece => piece.map(point => (point.x, point.y)))
     on_map = read_path(paths.fill(traced, :flat(measured.map)))
     for shape in on_map { expect longest_side(shape) < 0.5 }
     if measured.growth is some(growth) {
       printed = growth * subject.true_area()
       expect (inked_area(in_close_up) / printed).is_near(1.0, tolerance)
-      expect traced.runs_off(measured.map) or (inked_area(on_map) / printed).is_near(1.0, tolerance)
+      if traced.runs_off(measured.map) { continue }
+      expect (inked_area(on_map) - printed).abs() < printed * tolerance + rounding_of(on_map)
     } else {
       expect inked_area(in_close_up) > 50.0 * subject.true_area()
     }
