@@ -207,3 +207,9 @@ test "a small island on a pole looks huge in Mercator's close-up" {
 test "a small island on a pole is drawn at its true size on Mollweide" {
   expect growth_in_close_up(islet_at(171, -89), :mollweide).is_near(1.0, 0.03)
 }
+
+test "a click on the part of the island that's past the pole doesn't move it" {
+  tab = square_at(0, 90)
+  drag_on(tab, "island", :polar, (170, 82), (170, 82))
+  expect position(tab) == "90° N, 0°"
+}
