@@ -113,3 +113,18 @@ test "an island that's chosen during a drag or a voyage isn't swapped back when 
   expect position(tab) == "60° N, 28° W"
   expect_pennant(tab)
 }
+
+test "a press that doesn't move leaves the island where it is, wherever it's held" {
+  set_time_limit(120s)
+  tab = open_pennant()
+  for latitude in [-90, -82, 0, 70, 82, 90] {
+    tab.type("Latitude", "{latitude}")
+    (before, frame) = (position(tab), sphere.Frame.at(Place(-28.0, F64(latitude))))
+    for (east, north) in [(-9.0, 12.0), (9.0, 12.0), (-9.0, 1.0), (-9.0, -12.0), (9.0, -12.0)] {
+      held = Place.under(frame.to_world(Place(east, north).vector()))
+      at = (held.longitude.to_int_clamped(), held.latitude.to_int_clamped())
+      drag_on(tab, "island", :polar, at, at)
+      expect position(tab) == before
+    }
+  }
+}
