@@ -83,9 +83,18 @@ pub fn Frame.all_to_local(self, world: [Vector]) -> List<Vector> {
 }
 
 // Where to put a frame so that `local` lands on `goal`, or as near as it can while north stays up.
-pub fn center_to_put(local: Vector, goal: Place) -> Place {
-  height = (goal.vector().y / local.y.hypot(local.z)).clamp(-1.0, 1.0)
-  latitude = (height.asin() - local.y.atan2(local.z)).to_degrees().clamp(-90.0, 90.0)
+// If `local` is past a pole with the frame at `from`, it stays that way round for as long as it
+// can.
+pub fn center_to_put(local: Vector, goal: Place, from: Place) -> Place {
+  height = (goal.vector().y / local.y.hypot(local.z)).clamp(-1.0, 1.0).asin().to_degrees()
+  lead = local.y.atan2(local.z).to_degrees()
+  beyond = 180.0.copysign(height) - height - lead
+  stays_past = (from.latitude + lead).abs() > 90.001 and beyond.abs() <= 90.0 + pole_slack
+  latitude = (if stays_past { beyond } else { height - lead }).clamp(-90.0, 90.0)
   landing = Place.under(Frame.at(Place(0.0, latitude)).to_world(local))
   Place(goal.longitude - landing.longitude, latitude)
 }
+
+// A frame that's on a pole stays there until it's pulled this many degrees past, and only then
+// swings round. Otherwise the shake of a hand would do that.
+const pole_slack = 1.0

@@ -33,10 +33,20 @@ test "a frame keeps distances, and can be undone" (center: AnyPlace, a: AnyPlace
 
 test "a spot near a frame's center can be put anywhere away from the poles" (
   spot: AnyPlace,
+  from: AnyPlace,
   to: AnyPlace,
 ) {
   local = Place(spot.place().longitude / 9.0, spot.place().latitude / 4.5).vector()
   goal = Place(to.place().longitude, to.place().latitude / 2.0)
-  landing = Frame.at(center_to_put(local, goal)).to_world(local)
+  landing = Frame.at(center_to_put(local, goal, from.place())).to_world(local)
   expect Place.under(landing).km_to(goal) < 1e-6
+}
+
+test "a spot that's carried to a pole and back brings its frame back the same way" {
+  side = each(1.0, -1.0)
+  var center = Place(0.0, 60.0 * side)
+  for latitude in [80.0, 90.0, 89.0, 85.0] {
+    center = center_to_put(Place(0.0, 10.0 * side).vector(), Place(0.0, latitude * side), center)
+    expect center.latitude.is_near((latitude - 10.0) * side, 1e-3)
+  }
 }

@@ -54,5 +54,5 @@ fn grip_at(place: Place) -> Grip {
 
 fn carry_to(place: Place) {
   spot = @grip?.spot else return
-  move_to(sphere.center_to_put(spot, place))
+  move_to(sphere.center_to_put(spot, place, state.current.center))
 }
