@@ -1,5 +1,5 @@
 import test_tabs { BrowserTab, css, wait }
-import ../pointing { drag_on, longest_jump, open_page, pad_of, spot, strokes }
+import ../pointing { drag_on, longest_jump, open_page, pad_of, point_to, spot, strokes }
 
 with test_tabs
 
@@ -92,4 +92,29 @@ test "the globe shows the ruler of whichever map is large" {
 // How near the ruler comes to the middle of the globe, which is also the middle of the string.
 fn ruler_bow(tab: BrowserTab) -> F64 {
   strokes(tab, "#string .globe .ruler")[0].map(((x, y)) => x.hypot(y)).min() else panic("no ruler")
+}
+
+fn pins_at(from: (Int, Int), to: (Int, Int)) -> BrowserTab {
+  tab = open_page()
+  drag_on(tab, "string", :mercator, (80, 32), to)
+  drag_on(tab, "string", :mercator, (-66, 44), from)
+  tab
+}
+
+fn loose_ends(tab: BrowserTab) -> List<Text> { tab.texts(css("option[value=elsewhere]")) }
+
+// How many of a map's SVG units there are in a pixel.
+fn pixel_on(tab: BrowserTab, map: Projection) -> F64 {
+  box = tab.bounding_box(pad_of("string", map))
+  20_000.0 * max(map.reach().x / box.width, map.reach().y / box.height)
+}
+
+test "a pin at the top of Gall–Peters can be picked up by its top or its bottom" {
+  tab = pins_at((20, 72), (60, 85))
+  (x, y) = spot(:gall_peters, 60, 85)
+  tab.point_at(pad_of("string", :gall_peters), x, y + each(5.0, -3.0) * pixel_on(tab, :gall_peters))
+  tab.pointer_down()
+  point_to(tab, "string", :gall_peters, (60, 0))
+  tab.pointer_up()
+  expect loose_ends(tab) == ["72° N, 20° E", "0°, 60° E"]
 }
