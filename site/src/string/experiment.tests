@@ -118,3 +118,23 @@ test "a pin at the top of Gall–Peters can be picked up by its top or its botto
   tab.pointer_up()
   expect loose_ends(tab) == ["72° N, 20° E", "0°, 60° E"]
 }
+
+test "on every map, a press anywhere on a pin picks up that pin" {
+  set_time_limit(120s)
+  (from, to) = each(((20, 72), (60, 85)), ((-179, 10), (179, 10)), ((-100, -75), (-140, -85)))
+  tab = pins_at(from, to)
+  unmoved = loose_ends(tab)[0]
+  for map in Projection.all {
+    (pad, pixel) = (pad_of("string", map), pixel_on(tab, map))
+    ((x, y), other) = (spot(map, to.0, to.1), spot(map, from.0, from.1))
+
+    // A pin is 12 pixels wide, so nearer than this the two overlap.
+    if (x - other.0).hypot(y - other.1) < 12.0 * pixel { continue }
+    for (right, down) in [(5.0, 0.0), (-5.0, 0.0), (0.0, 5.0), (0.0, -5.0)] {
+      tab.finger_down(pad, x + right * pixel, y + down * pixel)
+      tab.finger_move(pad, spot(map, 60, 0).0, spot(map, 60, 0).1)
+      expect loose_ends(tab) == [unmoved, "0°, 60° E"]
+      tab.cancel_touch()
+    }
+  }
+}
