@@ -1,11 +1,12 @@
 // A picture of the world that turns a pointer's movements into places.
 import vectors { vec2, vec3 }
 import ../drawing/paths
+import ../drawing/surface
 import ../geometry/projection { Point, Projection }
 import ../geometry/sphere { Frame, Place }
 
 // A press is followed by any number of drags, and then by a release or a cancel.
-pub type Gesture = press(Place) | drag(Place) | release(Place) | cancel
+pub type Gesture = press(Aim) | drag(Place) | release(Place) | cancel
 
 pub type Ground = map(Projection) | globe(center: Place)
 
@@ -33,6 +34,21 @@ fn Ground.has(self, point: Point) -> Bool {
   }
 }
 
+// A point of a picture that's been pressed.
+pub type Aim { ground: Ground, point: Point }
+
+pub fn Aim.place(self) -> Place { @ground.place(@point) }
+
+// How far away a place looks in the picture, which can be very unlike how far it is on the globe.
+pub fn Aim.distance_to(self, place: Place) -> F64 {
+  drawn = match @ground {
+    :map(map) => map.point(place)
+    :globe(center) => surface.globe.point(Frame.at(center).local_place(place))
+  }
+
+  (drawn - @point).length()
+}
+
 // All the pads share this, so that a second finger on any of them can't confuse a drag.
 var pointer: Int? = none
 
@@ -40,9 +56,12 @@ pub view Pad(ground: Ground, children: view(), on.gesture: Gesture, ...svg) {
   fn press(event: PointerEvent) {
     point = point_under(event, ground.reach())
     is_second_finger = event.touch and @pointer is not none
-    if event.button != 0 or is_second_finger or not ground.has(point) { return }
+
+    // A handle can hang over the rim.
+    is_on_something = ground.has(point) or not event.target_is_self
+    if event.button != 0 or is_second_finger or not is_on_something { return }
     @pointer = event.id
-    on.gesture(:press(ground.place(point)))
+    on.gesture(:press(Aim { ground, point }))
   }
 
   fn finish(event: PointerEvent, gesture: Gesture) {

@@ -38,7 +38,7 @@ task sail {
 
 pub fn follow(gesture: Gesture) {
   match gesture {
-    :press(place) => (@grip, @voyage) = (grip_at(place), none)
+    :press(aim) => (@grip, @voyage) = (grip_at(aim.place()), none)
     :drag(place) => carry_to(place)
     :release(place) => {
       carry_to(place)

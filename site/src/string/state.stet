@@ -1,5 +1,5 @@
 // The string, and the ways that its ends are moved.
-import ../bench/pad { Gesture }
+import ../bench/pad { Aim, Gesture }
 import ../geometry/sphere { Place }
 import ./ports { Port }
 import ./route { Route }
@@ -36,7 +36,7 @@ pub fn tie(end: End, place: Place) {
 
 pub fn follow(gesture: Gesture) {
   match gesture {
-    :press(place) => @grip = Grip { end: nearer_end(place), before: @current }
+    :press(aim) => @grip = Grip { end: nearer_end(aim), before: @current }
     :drag(place) => carry_to(place)
     :release(place) => {
       carry_to(place)
@@ -46,8 +46,8 @@ pub fn follow(gesture: Gesture) {
   }
 }
 
-fn nearer_end(place: Place) -> End {
-  if place.km_to(@current.from) < place.km_to(@current.to) { :from } else { :to }
+fn nearer_end(aim: Aim) -> End {
+  if aim.distance_to(@current.from) < aim.distance_to(@current.to) { :from } else { :to }
 }
 
 fn carry_to(place: Place) {
