@@ -138,3 +138,12 @@ test "on every map, a press anywhere on a pin picks up that pin" {
     }
   }
 }
+
+test "a string reaches a pin that's dropped exactly on 180°" {
+  tab = open_page()
+  drag_on(tab, "string", :polar, (80, 32), (180, 4))
+  [[pin, _]] = strokes(tab, "#string .mercator .pad > g:last-of-type .pin") else panic("no pin")
+  drawn = strokes(tab, "#string .mercator .string").flat_map(stroke => stroke)
+  expect drawn.last() == pin
+  expect tab.texts(css("#string .mercator .fate")) == ["Breaks at the edge"]
+}
