@@ -1,4 +1,6 @@
+import ../drawing/paths
 import ../geometry/samples { AnyPlace }
+import ../pointing { longest_jump, read_path }
 import ../world/lands
 import ./ports { Port }
 
@@ -48,4 +50,24 @@ test "a string to the same place, or to the opposite one, still has a middle" (f
 test "every port is on a coast" (port: Port) {
   corners = lands.coasts().flat_map(coast => coast.corners)
   expect corners.any(corner => Place.under(corner).km_to(port.place()) < 1.0)
+}
+
+fn expect_drawn_between_pins(route: Route, stops: [Vector], map: Projection) {
+  drawn = read_path(paths.line(figure.line(stops), :flat(map)))
+  for stroke in drawn { expect longest_jump(stroke) < 0.5 }
+  points = drawn.flat_map(stroke => stroke)
+  for ((x, y), pin) in [(points[0], route.from), (points[points.size - 1], route.to)] {
+    expect (x - map.point(pin).x).hypot(y - map.point(pin).y) < 0.001
+  }
+}
+
+test "wherever the pins are dropped, the string and the ruler go from one to the other" (
+  from: AnyPlace,
+  to: AnyPlace,
+  map: Projection,
+) {
+  set_time_limit(120s)
+  route = Route { from: ports.moor(from.place()), to: ports.moor(to.place()) }
+  expect_drawn_between_pins(route, route.string(), map)
+  expect_drawn_between_pins(route, route.ruler(map), map)
 }
