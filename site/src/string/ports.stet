@@ -22,10 +22,20 @@ const mooring_km = 650.0
 // Every map shows this far north and south, so an end of the string is never out of sight.
 const furthest_latitude = 85.0
 
+// 180° is on both sides of a map, so a pin stops just short of it, on a side of its own.
+const furthest_longitude = 179.999
+
+// The nearest place that can hold a pin.
+pub fn within_bounds(place: Place) -> Place {
+  Place(
+    sphere.wrap_degrees(place.longitude).clamp(-furthest_longitude, furthest_longitude),
+    place.latitude.clamp(-furthest_latitude, furthest_latitude),
+  )
+}
+
 // Where an end of the string comes to rest if it's dropped here. A port that's near catches it.
 pub fn moor(dropped: Place) -> Place {
-  latitude = dropped.latitude.clamp(-furthest_latitude, furthest_latitude)
-  place = Place(sphere.wrap_degrees(dropped.longitude), latitude)
+  place = within_bounds(dropped)
   Port.all.first_where(port => port.place().km_to(place) < mooring_km)?.place() else place
 }
 
