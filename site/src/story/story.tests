@@ -75,3 +75,11 @@ test "on Gall–Peters, every circle takes the ink of one that's 1,200 km wide" 
     expect inked_area(circles[i..i + 1]).is_near(0.02766, 0.0001)
   }
 }
+
+test "the keys can stop the globe" {
+  tab = open_tab("/")
+  for _ in 0..3 { tab.press("tab") }
+  stopped = solmara(tab)
+  wait(100ms)
+  expect tab.is_focused(css("#stage")) and solmara(tab) == stopped
+}

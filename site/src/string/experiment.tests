@@ -147,3 +147,11 @@ test "a string reaches a pin that's dropped exactly on 180°" {
   expect drawn.last() == pin
   expect tab.texts(css("#string .mercator .fate")) == ["Breaks at the edge"]
 }
+
+test "a pin can be taken out of port with the keys" {
+  tab = open_page()
+  tab.press_in(css("#string summary"), "enter")
+  tab.press_in("To: latitude", "right")
+  tab.press_in("To: longitude", "left")
+  expect loose_ends(tab) == ["33° N, 79° E"]
+}
