@@ -1,5 +1,5 @@
 import test_tabs { BrowserTab, css, open_blank_tab, open_tab, wait }
-import ../pointing { inked_area, scroll_chapters, strokes }
+import ../pointing { inked_area, open_page, scroll_chapters, strokes }
 
 with test_tabs
 
@@ -82,4 +82,25 @@ test "the keys can stop the globe" {
   stopped = solmara(tab)
   wait(100ms)
   expect tab.is_focused(css("#stage")) and solmara(tab) == stopped
+}
+
+fn names_on_globe(tab: BrowserTab) -> List<Text> { tab.texts(css("#stage text")) }
+
+test "either arrow key shows all the lands that dragging the globe that way does, in that order" {
+  set_time_limit(120s)
+  (key, way) = each(("left", -1.0), ("right", 1.0))
+  (dragged, keyed) = (open_page(), open_page())
+  var by_drag = Set<Text>(), by_key = Set<Text>()
+  for _ in 0..24 {
+    dragged.point_at(css("#stage"), 0.0, 0.0)
+    dragged.pointer_down()
+    dragged.point_at(css("#stage"), 2500.0 * way, 0.0)
+    dragged.pointer_up()
+    keyed.press(key)
+    for name in names_on_globe(dragged) { by_drag.add(name) }
+    for name in names_on_globe(keyed) { by_key.add(name) }
+  }
+
+  expect by_drag.size == 5
+  expect by_key.keys() == by_drag.keys()
 }

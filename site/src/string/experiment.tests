@@ -155,3 +155,18 @@ test "a pin can be taken out of port with the keys" {
   tab.press_in("To: longitude", "left")
   expect loose_ends(tab) == ["33° N, 79° E"]
 }
+
+test "the sliders give the same string as a drag does, wherever that puts the pins" {
+  set_time_limit(120s)
+  (from, to) = each(((-90, 60), (89, 60)), ((-179, -85), (179, 85)), ((-74, 0), (12, 0)))
+  (dragged, tab) = (pins_at(from, to), open_page())
+  tab.press_in(css("#string summary"), "enter")
+  for (end, (longitude, latitude)) in [("From", from), ("To", to)] {
+    tab.type("{end}: longitude", "{longitude}")
+    tab.type("{end}: latitude", "{latitude}")
+  }
+
+  readings = css("#string dd, #string .reading")
+  expect tab.texts(readings) == dragged.texts(readings)
+  expect ends(tab) == ends(dragged) and loose_ends(tab) == loose_ends(dragged)
+}
