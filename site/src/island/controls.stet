@@ -1,4 +1,5 @@
 // The island's true figures, and the controls that choose and move it.
+import ../bench/slider { Slider }
 import ../geometry/sphere { Place }
 import ../wording
 import ./helm
@@ -46,20 +47,4 @@ view Choice(title: Str, shape: Outline) {
   <button aria-pressed={state.current.outline == shape} on.click={state.choose(shape)}>
     {title}
   </button>
-}
-
-view Slider(label: Str, limit: Int, degrees: F64, text: Str, on.slide: F64) {
-  <label class="slider">
-    <span>{label}</span>
-    <input
-      type="range"
-      aria-label={label}
-      aria-valuetext={text}
-      min={-limit}
-      max={limit}
-      value={degrees.round().to_int_clamped()}
-      on.input={on.slide(F64(value))}
-    />
-    <span class="position">{text}</span>
-  </label>
 }

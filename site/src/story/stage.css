@@ -7,6 +7,7 @@ svg {
   user-select: none;
 }
 
+svg:focus:not(:focus-visible) { outline: none }
 .spins { cursor: grab }
 .underside { fill: #b9ad91 }
 .circles { fill: var(--island); fill-opacity: 0.5 }

@@ -8,6 +8,7 @@ import ../world/scenery
 import ./plot
 
 const degrees_a_second = 5.0
+const degrees_a_key = 15.0
 
 pub view Stage(progress: F64) {
   var spin = 35.0
@@ -35,6 +36,10 @@ pub view Stage(progress: F64) {
     viewBox={paths.view_of(@on)}
     role="img"
     aria-labelledby="stage-caption"
+    tabindex={if @is_globe { 0 } else { -1 }}
+    on.focus={@was_touched = true}
+    on.keydown.left={if @is_globe { turn(-degrees_a_key) }}
+    on.keydown.right={if @is_globe { turn(degrees_a_key) }}
     on.pointerdown={(@is_held, @was_touched) = (@is_globe and event.button == 0, true)}
     on.pointermove={if @is_held { turn(event.dx / event.height * 120.0) }}
     on.pointerup={@is_held = false}

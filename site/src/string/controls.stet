@@ -1,4 +1,5 @@
-// The string's length, and the controls that choose its ports.
+// The string's length, and the controls that move its ends.
+import ../bench/slider { Slider }
 import ../geometry/sphere { Place }
 import ../wording
 import ./ports { Port }
@@ -25,6 +26,11 @@ pub view Controls() {
     <PortPicker label="From" end={:from} place={state.current.from}/>
     <PortPicker label="To" end={:to} place={state.current.to}/>
   </div>
+  <details>
+    <summary>"Put the pins anywhere"</summary>
+    <PinSliders label="From" end={:from} place={state.current.from}/>
+    <PinSliders label="To" end={:to} place={state.current.to}/>
+  </details>
   <div class="choices pair" role="group" aria-label="Routes to try">
     for example in Example.all {
       <button aria-pressed={state.current == example.route()} on.click={state.show(example)}>
@@ -51,4 +57,22 @@ view PortPicker(label: Str, end: End, place: Place) {
       for port in Port.all { <option value={port.name}>{port.title}</option> }
     </select>
   </label>
+}
+
+// No port catches a pin that's moved by these, or a key's small step could never leave one.
+view PinSliders(label: Str, end: End, place: Place) {
+  <Slider
+    label="{label}: latitude"
+    limit={ports.furthest_latitude.to_int_clamped()}
+    degrees={place.latitude}
+    text={wording.latitude(place.latitude)}
+    on.slide={state.tie(end, ports.within_bounds(Place { ..place, latitude: value }))}
+  />
+  <Slider
+    label="{label}: longitude"
+    limit={180}
+    degrees={place.longitude}
+    text={wording.longitude(place.longitude)}
+    on.slide={state.tie(end, ports.within_bounds(Place { ..place, longitude: value }))}
+  />
 }

@@ -20,7 +20,7 @@ pub fn port_at(place: Place) -> Port? { Port.all.first_where(port => port.place(
 const mooring_km = 650.0
 
 // Every map shows this far north and south, so an end of the string is never out of sight.
-const furthest_latitude = 85.0
+pub const furthest_latitude = 85.0
 
 // 180° is on both sides of a map, so a pin stops just short of it, on a side of its own.
 const furthest_longitude = 179.999
