@@ -83,8 +83,9 @@ pub fn Track.go_to(edit self, goal: Mark) {
   @walk_to(Mark { ..goal, east: from.east + eastward })
 }
 
-// Goes straight on to `goal`, however far east or west that is.
-pub fn Track.walk_to(edit self, goal: Mark) {
+// Goes straight on to `goal`, however far east or west that is. It's private, since a caller who
+// used it in place of `go_to` would draw a streak.
+fn Track.walk_to(edit self, goal: Mark) {
   claim @end() == goal
   claim extends_directly(self, old self)
 
