@@ -7,8 +7,8 @@ import ./island/studio
 import ./story/story { Story }
 import ./string/experiment as string
 
-// Once the page has started, only the islands' buttons and the drawing dialog can swap the island
-// for another. No drag, slider or voyage can, and nor can any handler or task that's added later.
+// Only the islands' buttons and the drawing dialog can choose another island. These claims cover
+// any handler or task that's added later, but not a new function in island/state.stet.
 claim never uses state.choose except [controls.Choice, studio.Easel]
 claim never uses Island.new except [state.choose, state.first_island]
 

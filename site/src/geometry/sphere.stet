@@ -12,6 +12,8 @@ pub data Place { longitude: F64, latitude: F64 }
 
 pub fn Place.new(longitude: F64, latitude: F64) -> Place { Place { longitude, latitude } }
 
+pub spec fn Place.is_on_map(self) -> Bool { @longitude.abs() <= 180.0 and @latitude.abs() <= 90.0 }
+
 pub fn Place.under(vector: Vector) -> Place {
   from_axis = (vector.x * vector.x + vector.z * vector.z).sqrt()
   Place(vector.x.atan2(vector.z).to_degrees(), vector.y.atan2(from_axis).to_degrees())

@@ -13,11 +13,15 @@ var grip: Grip? = none
 var voyage: Voyage? = none
 
 pub fn move_to(place: Place) {
+  claim identical(state.current.outline, old state.current.outline)
+
   @voyage = none
   state.put_at(place)
 }
 
 pub fn sail_to(goal: Place) {
+  claim identical(state.current.outline, old state.current.outline)
+
   if motion.is_reduced() {
     move_to(goal)
   } else {
@@ -28,15 +32,21 @@ pub fn sail_to(goal: Place) {
 task sail {
   run while @voyage is not none
 
-  await motion.each_frame(seconds => {
-    var trip = @voyage else return
-    trip.elapsed += seconds
-    state.put_at(trip.position())
-    @voyage = if trip.is_over() { none } else { trip }
-  })
+  await motion.each_frame(seconds => sail_on(seconds))
+}
+
+fn sail_on(seconds: F64) {
+  claim identical(state.current.outline, old state.current.outline)
+
+  var trip = @voyage else return
+  trip.elapsed += seconds
+  state.put_at(trip.position())
+  @voyage = if trip.is_over() { none } else { trip }
 }
 
 pub fn follow(gesture: Gesture) {
+  claim identical(state.current.outline, old state.current.outline)
+
   match gesture {
     :press(aim) => (@grip, @voyage) = (grip_at(aim.place()), none)
     :drag(place) => carry_to(place)

@@ -28,6 +28,7 @@ pub fn Island.spot_at(self, place: Place) -> Vector {
 pub fn Island.move_to(edit self, place: Place) {
   claim identical(@true_area(), old @true_area())
   claim @corners().size == (old @corners()).size
+  claim if place.is_on_map() { @center == place }
 
   @center = Place(sphere.wrap_degrees(place.longitude), place.latitude.clamp(-90.0, 90.0))
 }

@@ -37,6 +37,7 @@ pub fn put_at(place: Place) {
   claim identical(@current.outline, old @current.outline)
   claim identical(@current.true_area(), old @current.true_area())
   claim @current.corners().size == (old @current.corners()).size
+  claim if place.is_on_map() { @current.center == place }
 
   @current.move_to(place)
 }
