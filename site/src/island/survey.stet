@@ -23,7 +23,7 @@ pub fn on_every_map(subject: Island) -> List<Survey> {
   Projection.all.map(map => Survey {
     map,
     growth: traced.area_on(map).map(area => area / subject.true_area()),
-    angle_error: places.map(place => map.angle_error(place)).max() else 0.0,
+    angle_error: places.map(place => map.angle_error(place)).max() else panic("it has no coast"),
   })
 }
 
