@@ -3,10 +3,10 @@
 A web page that shows what six map projections do to area, shape and shortest routes. It runs in the browser, with no server. It's written in Stet, whose pages are experimental, and has been tried only in Chromium.
 
 - **Scroll,** and a globe with invented continents unrolls into one map after another.
-- **Slide an island.** Draw one, or take the cat, and drag it on any map or on the globe. Each map shows how big it looks and how far its angles are bent. The island that you draw is kept in your browser.
+- **Slide an island.** Draw one, or take the cat, and drag it on any map or on the globe. Each map shows how big it looks and how far its angles are bent. The last island that you launched is kept in your browser, and so is an unfinished sketch.
 - **Stretch a string** between two ports, or drag its pins anywhere. Each map shows it bending or breaking, and how much longer a ruler's straight line would be.
 
-The drawing board, the sliders and the lists of ports all work from the keyboard.
+The drawing board, the lists of ports and the sliders for the island and the pins all work from the keyboard. The story's globe stops when it has the focus, and the left and right arrows turn it.
 
     stet run --watch    # serves the page, and needs Node 22.15 or later
     stet test           # runs the tests, some of them in Chromium
@@ -16,17 +16,17 @@ The drawing board, the sliders and the lists of ports all work from the keyboard
 ## The rules that it keeps
 
 **Moving an island never changes its true area or its number of corners.**
-- Proved: a move leaves the page's island with exactly the outline and the area that it had. Wherever it's put, it has as many corners as its outline.
-- Checked by the compiler: drags, cancels, sliders and voyages can change the island only by that move. Only the islands' buttons and the drawing dialog can choose another.
-- Where that stops: island/state.stet owns the island, so a function that's added to that small file could still replace it. The proof relies on Stet's experimental model of a page's vars.
-- Only tested: that the island goes where it's sent, that its area was measured correctly, that the corners still enclose it there, and that the page prints and draws the same island through each kind of move.
+- Proved: a drag, a cancel, a slider's move and each frame of a voyage leave the page's island with exactly the outline and the area that it had. Wherever it's put, it has as many corners as its outline. If it's put at a place on the map, that's where it is.
+- Checked by the compiler: only the islands' buttons and the drawing dialog can choose another.
+- Where that stops: island/state.stet owns the island, so a function that's added to that small file could still replace it, if a handler or a task called it outside those moves. The proof relies on Stet's experimental model of a page's vars.
+- Only tested: that a drag or a voyage picks the right place, that the island's area was measured correctly, that the corners still enclose it there, and that the page prints and draws the same island through each kind of move.
 
 **Shapes that cross the map's edge are split there, with no streak across the page.** The proofs are in longitude and latitude.
 - Proved of every piece: it stays between the map's two sides, and never steps more than 3° either way. A line goes on to each point that it's given the short way round, with no detour.
 - Proved of a split line: its pieces take exactly the steps of the whole line, in order, at the same places on the globe. It breaks only at the edge, and goes on from the same latitude on the other side.
 - Proved of a split shape: every step of its coast is in a piece, and apart from steps along the edge, none is added or drawn twice. Every filled piece ends where it began, so closing it draws nothing. A coast that circles a pole is closed along one meridian and the pole that it comes nearer to, and any other coast is left as it is.
 - Where that stops: the proofs start from the points that tracing a coast gives, and end at the pieces. The nearer pole is the right one only for a shape that's well within a hemisphere, as a test finds the lands and the whole drawing board to be.
-- Only tested: that tracing visits every corner by shortest routes, that the ink falls inside the coast, and all the drawing that comes after the split. For the story, tests look for long strides and misplaced ink in every land at each twentieth of a chapter, and for long strides in every path on the page's own picture at each quarter.
+- Only tested: that tracing visits every corner by shortest routes, that the ink falls inside the coast, and all the drawing that comes after the split. For the story, tests look for long strides and misplaced ink in every land at each twentieth of a chapter, and for long strides in every path on the page's own picture at each quarter. Others see that an island's ink is within about 3% of its printed size from pole to pole, and that the string joins its pins.
 
 **A map is described as preserving area or angles only when its projection does.** None of this is proved.
 - Only tested: the labels come from one table. The tests measure each projection at every 5°, and require a label exactly when the measurements bear it out. A picture that's partway between two maps has no label.
@@ -37,13 +37,15 @@ Page tests also read the figures and the drawn paths back, and compare them with
 ## What was decided where the brief is silent
 
 - The world is the size of the Earth. All six maps start from a globe of one size, and an island's apparent area is measured at that globe's scale. So it can be under ×1, as in the middle of the Winkel tripel.
-- Mercator is cut off at 85°. The part of an island that runs off it still counts, and an island over a pole is ×∞.
-- An island keeps north up as it moves, and passes over land.
-- A drawn island needs 3 to 600 corners and 100,000 km², and its coast can't cross itself. Small loops, such as a hand's overshoot, are cut off as it's drawn.
-- The string goes as a bird flies, over land too, and its ends stay within 85° of the equator. One that passes close to a pole really does run along the top or the bottom of some maps.
+- Mercator is cut off at 85°. The part of an island that runs off it still counts, and an island over a pole is ×∞. Its close-up then stops about ten meters from the pole.
+- An island keeps north up as it moves, and passes over land. So if it's pulled off a pole by its far side, it swings round.
+- A drawn island needs 3 to 600 corners and 100,000 km², and its coast can't cross itself. Small loops, such as a hand's overshoot, are cut off as it's drawn, unless they'd take over a quarter of its corners or a twentieth of its land.
+- One drawn island is kept, and the dialog says when a launch will replace it. Tabs share it and the sketch.
+- The string goes as a bird flies, over land too, and its ends stay within 85° of the equator and just short of 180°. One that passes close to a pole really does run along the top or the bottom of some maps.
+- A press picks up the pin that looks nearest. A port catches a pin that's dragged near it, but not one that's moved by a slider.
 
 ## The code
 
-In site/src, geometry/ has the sphere, the projections and the splitting (seam.stet). world/ has the continents, and drawing/ turns shapes into SVG. story/, island/ and string/ are the page's three parts, and the last two share the layout and the dragging in bench/.
+In site/src, geometry/ has the sphere, the projections and the splitting (seam.stet). world/ has the continents, and drawing/ turns shapes into SVG. story/, island/ and string/ are the page's three parts, and the last two share the layout, the sliders and the dragging in bench/.
 
 It uses Stet's look, icons, widgets/dialog and extra/undo. It leaves out extra/zoomable and extra/gestures, since they pan and zoom a picture, and here a drag moves something on a map that has to stay whole. There's no table, as each figure is printed beside its own map.
