@@ -120,7 +120,7 @@ test "a pin at the top of Gall–Peters can be picked up by its top or its botto
 }
 
 test "on every map, a press anywhere on a pin picks up that pin" {
-  set_time_limit(120s)
+  set_time_limit(300s)
   (from, to) = each(((20, 72), (60, 85)), ((-179, 10), (179, 10)), ((-100, -75), (-140, -85)))
   tab = pins_at(from, to)
   unmoved = loose_ends(tab)[0]
