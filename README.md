@@ -4,6 +4,7 @@ A web page that shows what six map projections do to area, shape and shortest ro
 
 - **Scroll,** and a globe with invented continents unrolls into one map after another.
 - **Slide an island.** Draw one, or take the cat, and drag it on any map or on the globe. Each map shows how big it looks and how far its angles are bent. The last island that you launched is kept in your browser, and so is an unfinished sketch.
+- **Lay one land on another.** Lift any of the six lands with its isles, turn it, and compare it with a land or with a copy that you've left behind. The panel gives its true share of the other, and each map the share that it seems to have. None of this outlasts a reload.
 - **Stretch a string** between two ports, or drag its pins anywhere. Each map shows it bending or breaking, and how much longer a ruler's straight line would be.
 
 The drawing board, the lists of ports and the sliders for the island and the pins all work from the keyboard. The story's globe stops when it has the focus, and the left and right arrows turn it.
@@ -15,11 +16,15 @@ The drawing board, the lists of ports and the sliders for the island and the pin
 
 ## The rules that it keeps
 
-**Moving an island never changes its true area or its number of corners.**
+**Moving or turning an island never changes its true area or its number of corners, and never shifts an isle against its mainland.**
 - Proved: a drag, a cancel, a slider's move and each frame of a voyage leave the page's island with exactly the outline and the area that it had. Wherever it's put, it has as many corners as its outline. If it's put at a place on the map, that's where it is.
 - Checked by the compiler: only the islands' buttons and the drawing dialog can choose another.
 - Where that stops: island/state.stet owns the island, so a function that's added to that small file could still replace it, if a handler or a task called it outside those moves. The proof relies on Stet's experimental model of a page's vars.
 - Only tested: that a drag or a voyage picks the right place, that the island's area was measured correctly, that the corners still enclose it there, and that the page prints and draws the same island through each kind of move.
+
+**The true share never changes as the island moves or turns, and a map that keeps areas prints exactly that share.**
+
+**Moving the island never moves or changes the copy or the world's lands.**
 
 **Shapes that cross the map's edge are split there, with no streak across the page.** The proofs are in longitude and latitude.
 - Proved of every piece: it stays between the map's two sides, and never steps more than 3° either way. A line goes on to each point that it's given the short way round, with no detour.
@@ -34,11 +39,21 @@ The drawing board, the lists of ports and the sliders for the island and the pin
 
 Page tests also read the figures and the drawn paths back, and compare them with answers that were worked out separately.
 
+## What the owner has settled
+
+- One saved drawing is enough.
+- A string over a pole keeps its true route.
+- No shape larger than these lands is wanted.
+- A coast's length has no limit.
+
 ## What was decided where the brief is silent
 
 - The world is the size of the Earth. All six maps start from a globe of one size, and an island's apparent area is measured at that globe's scale. So it can be under ×1, as in the middle of the Winkel tripel.
 - Mercator is cut off at 85°. The part of an island that runs off it still counts, and an island over a pole is ×∞. Its close-up then stops about ten meters from the pole.
-- An island keeps north up as it moves, and passes over land. So if it's pulled off a pole by its far side, it swings round.
+- An island keeps its turn from north as it moves, and passes over land. So if it's pulled off a pole by its far side, it swings round. And a spot that's far to the east or west of its balance point can't reach a pole, so it follows the pointer as nearly as it can.
+- Lifting a land ends any drag or voyage, so that it lies on its original. Any other island takes the last one's place and carries on, and if that was on its way home, it makes for its own. The Turn slider ends a voyage, as the other sliders do.
+- A land is "split" only when the edge cuts one of its coasts. If the edge passes between the mainland and an isle, the close-up still brings them together.
+- A share that rounds to 10.0% reads "10%". "The copy" is in the list only while there is one.
 - A drawn island needs 3 to 600 corners and 100,000 km², and its coast can't cross itself. Small loops, such as a hand's overshoot, are cut off as it's drawn, unless they'd take over a quarter of its corners or a twentieth of its land.
 - One drawn island is kept, and the dialog says when a launch will replace it. Tabs share it and the sketch.
 - The string goes as a bird flies, over land too, and its ends stay within 85° of the equator and just short of 180°. One that passes close to a pole really does run along the top or the bottom of some maps.
