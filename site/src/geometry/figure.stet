@@ -1,7 +1,7 @@
 // Traces lines and shapes on the globe into pieces that any of the maps can draw or measure.
 import ./projection { Projection }
 import ./seam { Mark, Piece, Track }
-import ./sphere { Place, Vector }
+import ./sphere { Frame, Place, Vector }
 
 // A shape's coast is kept apart from its inside, so that a cut at the edge isn't drawn as coast.
 pub type Figure {
@@ -25,6 +25,11 @@ pub fn shape(corners: [Vector], step: Int = seam.longest_step) -> Figure {
     fills: track.split_shape(),
     covers_pole: track.circles_pole(),
   }
+}
+
+// A shape for each coast, on a globe that's been turned to bring `frame` to 0°, 0°.
+pub fn shapes_in(frame: Frame, coasts: [List<Vector>]) -> List<Figure> {
+  coasts.map(corners => shape(frame.all_to_local(corners)))
 }
 
 fn trace_through(stops: [Vector], step: Int) -> Track {

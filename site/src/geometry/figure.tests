@@ -59,7 +59,7 @@ test "every land, and an island that fills the whole board, is small enough to t
     (outline.board_size, outline.board_size),
     (0, outline.board_size),
   ]))
-  expect is_well_within_hemisphere(largest.corners)
+  expect is_well_within_hemisphere(largest.coasts[0])
   for coast in lands.coasts() { expect is_well_within_hemisphere(coast.corners) }
 }
 

@@ -1,7 +1,9 @@
 import ../drawing/paths
 import ../geometry/sphere { Place }
 import ../pointing { inked_area, longest_jump, longest_side, read_path }
+import ../world/lands { Land }
 import ./outline { Coordinate, Outline }
+import ./ready_made
 import ./survey
 
 // Curves are drawn as short straight lines, which may cost this share of an area.
@@ -18,16 +20,16 @@ fn rounding_of(shapes: [List<(F64, F64)>]) -> F64 {
 }
 
 fn expect_true_sizes(subject: Island) {
-  traced = figure.shape(subject.corners())
+  traced = subject.coasts().map(corners => figure.shape(corners))
   for measured in survey.on_every_map(subject) {
     close = CloseUp(subject, traced, measured.map)
     in_close_up = close.apparent.map(piece => piece.map(point => (point.x, point.y)))
-    on_map = read_path(paths.fill(traced, :flat(measured.map)))
+    on_map = read_path(paths.fills(traced, :flat(measured.map)))
     for shape in on_map { expect longest_side(shape) < 0.5 }
     if measured.growth is some(growth) {
       printed = growth * subject.true_area()
       expect (inked_area(in_close_up) / printed).is_near(1.0, tolerance)
-      if traced.runs_off(measured.map) { continue }
+      if traced.any(coast => coast.runs_off(measured.map)) { continue }
       expect (inked_area(on_map) - printed).abs() < printed * tolerance + rounding_of(on_map)
     } else {
       expect inked_area(in_close_up) > 50.0 * subject.true_area()
@@ -53,5 +55,28 @@ test "from pole to pole, each map and close-up draws an island at the size that'
     for longitude in [-28.0, 171.0, 180.0] {
       expect_true_sizes(Island(shape, Place(longitude, F64(latitude))))
     }
+  }
+}
+
+fn close_up_of(land: Land, center: Place, map: Projection) -> CloseUp {
+  subject = Island(ready_made.lifted(land), center)
+  CloseUp(subject, subject.coasts().map(corners => figure.shape(corners)), map)
+}
+
+test "Vespera's isles stay on their own sides of it, all the way over the edge" {
+  for longitude in 100..=260 by 4 {
+    close = close_up_of(:vespera, Place(F64(longitude), 0.0), :plate_carree)
+
+    // It's about 120° wide, and its isles are its two ends, at about 0° and 30° south.
+    expect 58.0 < close.reach.x.to_degrees() < 70.0
+    points = close.apparent.flat_map(piece => piece).sorted_by(point => point.x)
+    expect 25.0 < (points[0].y - points[points.size - 1].y).to_degrees() < 40.0
+  }
+}
+
+test "a close-up of a land on a pole is no wider than the map, wherever its isles are" {
+  for longitude in -180..180 by 15 {
+    close = close_up_of(:vespera, Place(F64(longitude), 90.0), :plate_carree)
+    expect close.reach.x.to_degrees().is_near(180.0, 1e-6)
   }
 }

@@ -14,7 +14,7 @@ pub view Controls() {
 
   <dl class="facts">
     <div><dt>"True area"</dt><dd>{wording.area(state.current.true_area())}</dd></div>
-    <div><dt>"Corners"</dt><dd>"{state.current.corners().size}"</dd></div>
+    <div><dt>"Corners"</dt><dd>"{state.current.corner_count()}"</dd></div>
   </dl>
   <Studio/>
   <div class="choices" role="group" aria-label="Islands">

@@ -29,7 +29,7 @@ pub view Experiment() {
       >
         view overlay(frame) {
           <Shape
-            traced={figure.shape(frame.all_to_local(state.current.corners()))}
+            traced={figure.shapes_in(frame, state.current.coasts())}
             center={frame.local_place(state.current.center)}
             on={surface.globe}
           />
@@ -57,9 +57,9 @@ pub view Experiment() {
   </Bench>
 }
 
-view Shape(traced: Figure, center: Place, on: Surface) {
+view Shape(traced: [Figure], center: Place, on: Surface) {
   <Handle at={on.point(center)}>
-    <path class="island" d={paths.fill(traced, on)}/>
-    <path class="shore" d={paths.line(traced, on)}/>
+    <path class="island" d={paths.fills(traced, on)}/>
+    <path class="shore" d={paths.lines(traced, on)}/>
   </Handle>
 }

@@ -10,24 +10,29 @@ pub fn Island.new(take outline: Outline, center: Place) -> Island { Island { out
 
 pub fn Island.true_area(self) -> F64 { @outline.area }
 
-pub fn Island.corners(self) -> List<Vector> {
-  claim result.size == @outline.corners.size
+// The corners of each coast, where they lie on the globe.
+pub fn Island.coasts(self) -> List<List<Vector>> {
+  claim result.size == @outline.coasts.size
+  claim every i in 0..result.size { result[i].size == @outline.coasts[i].size }
 
   frame = Frame.at(@center)
-  @outline.corners.map(corner => frame.to_world(corner))
+  @outline.coasts.map(coast => coast.map(corner => frame.to_world(corner)))
 }
+
+pub fn Island.corner_count(self) -> Int { @outline.corner_count() }
 
 // The spot of the outline to hold the island by, for a press at `place`. A press that's further out
 // than any corner takes it by the center.
 pub fn Island.spot_at(self, place: Place) -> Vector {
   spot = Frame.at(@center).to_local(place.vector())
-  if @outline.corners.any(corner => corner.z <= spot.z) { spot } else { Place(0.0, 0.0).vector() }
+  is_in_reach = @outline.coasts.any(coast => coast.any(corner => corner.z <= spot.z))
+  if is_in_reach { spot } else { Place(0.0, 0.0).vector() }
 }
 
 // The island comes round again if it goes over the map's edge, and stops if it reaches a pole.
 pub fn Island.move_to(edit self, place: Place) {
   claim identical(@true_area(), old @true_area())
-  claim @corners().size == (old @corners()).size
+  claim @corner_count() == old @corner_count()
   claim if place.is_on_map() { @center == place }
 
   @center = Place(sphere.wrap_degrees(place.longitude), place.latitude.clamp(-90.0, 90.0))

@@ -9,7 +9,7 @@ test "the corners enclose the true area wherever the island goes" (
   for stop in stops {
     island.move_to(stop.place())
     expect island.center.km_to(stop.place()) < 1e-6
-    expect sphere.area_inside(island.corners()).is_near(island.true_area(), 1e-12)
+    expect sphere.area_inside(island.coasts()[0]).is_near(island.true_area(), 1e-12)
   }
 }
 
@@ -20,7 +20,7 @@ test "an island comes round past the edge, and stops at a pole" {
 }
 
 test "an island is the way up and the way round that it was drawn" {
-  corners = Island(ReadyMade.square.outline(), Place(100.0, 30.0)).corners()
+  corners = Island(ReadyMade.square.outline(), Place(100.0, 30.0)).coasts()[0]
   top_left = Place.under(corners[0])
   expect top_left.longitude < 100.0 and top_left.latitude > 30.0
 }

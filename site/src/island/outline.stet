@@ -1,9 +1,10 @@
-// An island's shape, apart from where it is.
+// An island's shape, apart from where it is. It's either drawn, or lifted from one of the lands.
 //
-// It's drawn on a square board that lies against the globe, and is cast onto the globe from the
+// A drawing is on a square board that lies against the globe, and is cast onto the globe from the
 // center. A straight line on the board is then a shortest route on the globe, so a coast that
 // doesn't cross itself on one doesn't on the other.
 import json { Json }
+import math
 import vectors { vec3 }
 import ../geometry/sphere { Frame, Place, Vector }
 
@@ -23,28 +24,57 @@ pub Dot is Json
 
 pub type Flaw = too_few_corners | crosses_itself | too_small
 
-// The corners are around 0°, 0°, and the area is that on the globe.
-pub type Outline { pub readonly corners: List<Vector>, pub readonly area: F64 }
-  claim @corners.size >= 3
+pub type Outline {
+  // The corners of the mainland, and then those of each isle. Together they balance on 0°, 0°.
+  pub readonly coasts: List<List<Vector>>,
+  // The area on the globe.
+  pub readonly area: F64,
+  // Where a land was lifted from. A drawing has no place of its own.
+  pub readonly origin: Place? = none,
+}
+  claim @coasts.size >= 1
+  claim every coast in @coasts { coast.size >= 3 }
 
 pub fn Outline.new(dots: [Dot]) -> Outline {
-  claim if succeeds { result.corners.size == dots.size }
+  claim if succeeds { result.corner_count() == dots.size }
 
   if dots.size < 3 { fail Flaw.too_few_corners }
   if first_crossing(dots) is not none { fail Flaw.crosses_itself }
   corners = dots.map(on_globe)
   area = sphere.area_inside(corners)
   if sphere.square_km(area) < F64(least_square_km) { fail Flaw.too_small }
-  frame = Frame.at(balance_point(corners))
-  Outline { corners: frame.all_to_local(corners), area }
+  frame = Frame.at(balance_point([corners]))
+  Outline { coasts: [frame.all_to_local(corners)], area }
 }
+
+// A land's coasts are taken as they are, knots and all, since the board's limits don't apply.
+pub fn Outline.lifted(coasts: [List<Vector>]) -> Outline {
+  require coasts.size >= 1, coasts.all(coast => coast.size >= 3)
+
+  origin = balance_point(coasts)
+  frame = Frame.at(origin)
+  Outline {
+    coasts: coasts.map(corners => frame.all_to_local(corners)),
+    area: math.sum_of(coasts, corners => sphere.area_inside(corners)),
+    origin,
+  }
+}
+
+pub fn Outline.corner_count(self) -> Int { @coasts.sum(coast => coast.size) }
 
 fn on_globe(dot: Dot) -> Vector {
   (right, up) = (F64(dot.x - board_size / 2), F64(board_size / 2 - dot.y))
   vec3(right * km_per_unit, up * km_per_unit, sphere.radius_km).normalize_or_zero()
 }
 
-fn balance_point(corners: [Vector]) -> Place {
+fn balance_point(coasts: [List<Vector>]) -> Place {
+  var total = vec3(0.0, 0.0, 0.0)
+  for corners in coasts { total += moment_inside(corners) }
+  Place.under(total)
+}
+
+// Points to the middle of the ground inside a coast, and is longer the more of that there is.
+fn moment_inside(corners: [Vector]) -> Vector {
   var moment = vec3(0.0, 0.0, 0.0)
   for i, from in corners {
     to = corners[(i + 1) % corners.size]
@@ -52,7 +82,7 @@ fn balance_point(corners: [Vector]) -> Place {
   }
 
   // A coast that's drawn clockwise gives the opposite side of the globe.
-  Place.under(moment * moment.z.sign())
+  moment * moment.dot(corners[0]).sign()
 }
 
 // Two sides of the closed coast that meet and aren't neighbors, by the corners that they start

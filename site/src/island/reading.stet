@@ -11,7 +11,7 @@ pub view Reading(survey: Survey) {
   <div class="reading">
     <svg viewBox={paths.view_box(@close.reach)} aria-hidden="true">
       <path class="island" d={@close.apparent.map(piece => paths.through(piece)).join("")}/>
-      <path class="truth" d={paths.through(@close.truth + [@close.truth[0]])}/>
+      <path class="truth" d={@close.truth.map(coast => paths.through(coast + [coast[0]])).join("")}/>
     </svg>
     <div>
       <p class="apparent">
@@ -35,6 +35,6 @@ fn describe_angles(survey: Survey) -> Text {
 }
 
 fn describe_cuts(survey: Survey) -> Text {
-  if state.traced.runs_off(survey.map) { return " · runs off the map" }
-  if state.traced.is_split_on(survey.map) { " · split" } else { "" }
+  if state.traced.any(coast => coast.runs_off(survey.map)) { return " · runs off the map" }
+  if state.traced.any(coast => coast.is_split_on(survey.map)) { " · split" } else { "" }
 }

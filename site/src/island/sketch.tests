@@ -24,7 +24,7 @@ test "a freehand loop that overshoots its start is still an island" {
   }))
 
   expect Outline(spiral.dots) fails Flaw.crosses_itself
-  expect Outline(spiral.coast()).corners.size >= 60
+  expect Outline(spiral.coast()).corner_count() >= 60
 }
 
 test "a figure of eight isn't cut down to one of its halves" {

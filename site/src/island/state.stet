@@ -21,7 +21,7 @@ pub live drawn: Outline? = some(Outline(@saved.value.dots)) catch _ { none }
 
 pub var current = first_island()
 
-pub live traced = figure.shape(@current.corners())
+pub live traced = @current.coasts().map(corners => figure.shape(corners))
 pub live surveys = survey.on_every_map(@current)
 
 fn first_island() -> Island { Island(@drawn else ReadyMade.cat.outline(), home) }
@@ -36,7 +36,7 @@ pub fn choose_drawing(dots: [Dot]) {
 pub fn put_at(place: Place) {
   claim identical(@current.outline, old @current.outline)
   claim identical(@current.true_area(), old @current.true_area())
-  claim @current.corners().size == (old @current.corners()).size
+  claim @current.corner_count() == old @current.corner_count()
   claim if place.is_on_map() { @current.center == place }
 
   @current.move_to(place)

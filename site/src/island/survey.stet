@@ -17,14 +17,21 @@ pub data Survey {
 const measuring_step = seam.degree / 3
 
 pub fn on_every_map(subject: Island) -> List<Survey> {
-  corners = subject.corners()
-  traced = figure.shape(corners, step: measuring_step)
-  places = extremes(figure.shape(corners))
+  coasts = subject.coasts()
+  traced = coasts.map(corners => figure.shape(corners, step: measuring_step))
+  places = coasts.flat_map(corners => extremes(figure.shape(corners)))
   Projection.all.map(map => Survey {
     map,
-    growth: traced.area_on(map).map(area => area / subject.true_area()),
+    growth: area_on(map, traced).map(area => area / subject.true_area()),
     angle_error: places.map(place => map.angle_error(place)).max() else panic("it has no coast"),
   })
+}
+
+// It's none if there's no end to any one of the shapes.
+fn area_on(map: Projection, shapes: [Figure]) -> F64? {
+  var total = 0.0
+  for shape in shapes { total += try shape.area_on(map) }
+  total
 }
 
 // The places where a map does its worst: along the coast, and at a pole that's inside it.

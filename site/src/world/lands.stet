@@ -77,6 +77,11 @@ pub fn coasts() -> List<Coast> {
   found
 }
 
+// The corners of the mainland, and then those of each isle.
+pub fn coasts_of(land: Land) -> List<List<Vector>> {
+  coasts().filter(coast => coast.land == land).map(coast => coast.corners)
+}
+
 // Detail that's finer than this would be too small to see.
 const shortest_side = 0.02
 

@@ -8,7 +8,7 @@ import ./lands { Land }
 
 pub data Scenery { lands: List<(Land, List<Figure>)>, grid: List<Figure>, equator: Figure }
 
-live coasts = lands.coasts()
+live coasts = Land.all.map(lands.coasts_of)
 
 live grid =
   List.filled_by(12, i => meridian(F64(i) * 30.0)) + [-60.0, -30.0, 30.0, 60.0].map(parallel)
@@ -20,22 +20,14 @@ pub live fixed = centered_on(Place(0.0, 0.0))
 pub fn centered_on(center: Place) -> Scenery {
   frame = Frame.at(center)
   Scenery {
-    lands: Land.all.map(land => (land, shapes_of(land, frame))),
+    lands: Land.all.map(land => (land, figure.shapes_in(frame, @coasts[Int(land)]))),
     grid: @grid.map(line => figure.line(frame.all_to_local(line))),
     equator: figure.line(frame.all_to_local(parallel(0.0))),
   }
 }
 
-fn shapes_of(land: Land, frame: Frame) -> List<Figure> {
-  own = @coasts.filter(coast => coast.land == land)
-  own.map(coast => figure.shape(frame.all_to_local(coast.corners)))
-}
-
 pub fn true_area(land: Land) -> F64 {
-  math.sum_of(
-    @coasts.filter(coast => coast.land == land),
-    coast => sphere.area_inside(coast.corners),
-  )
+  math.sum_of(@coasts[Int(land)], corners => sphere.area_inside(corners))
 }
 
 pub fn area_on(land: Land, map: Projection) -> F64 {
