@@ -1,5 +1,7 @@
 // Helpers for page tests that point at maps and read their drawings back.
 import test_tabs { BrowserTab, css, open_tab, wait }
+import vectors { vec2 }
+import ./drawing/bounds { Bounds }
 import ./drawing/paths
 import ./geometry/projection { Projection }
 import ./geometry/sphere { Place }
@@ -87,4 +89,10 @@ pub fn is_inked(shapes: [List<(F64, F64)>], point: (F64, F64)) -> Bool {
   }
 
   winding != 0
+}
+
+// The middle of a small shape that's drawn on the plate carrée.
+pub fn middle_of(shape: [(F64, F64)]) -> Place {
+  box = Bounds.around(shape.map(((x, y)) => vec2(x, y)))
+  Place(box.center().x.to_degrees(), box.center().y.to_degrees())
 }

@@ -80,3 +80,13 @@ test "a close-up of a land on a pole is no wider than the map, wherever its isle
     expect close.reach.x.to_degrees().is_near(180.0, 1e-6)
   }
 }
+
+test "each map and close-up draws a land and its isles at the size that's printed" {
+  set_time_limit(120s)
+  shape = ready_made.lifted(each(Land.all))
+  for latitude in -90..=90 by 15 {
+    for longitude in [-28.0, 130.0, 180.0] {
+      expect_true_sizes(Island(shape, Place(longitude, F64(latitude))))
+    }
+  }
+}

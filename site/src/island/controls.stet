@@ -2,6 +2,7 @@
 import ../bench/slider { Slider }
 import ../geometry/sphere { Place }
 import ../wording
+import ../world/lands { Land }
 import ./helm
 import ./outline { Outline }
 import ./ready_made { ReadyMade }
@@ -20,6 +21,11 @@ pub view Controls() {
   <div class="choices" role="group" aria-label="Islands">
     if state.drawn is some(drawn) { <Choice title="Yours" shape={drawn}/> }
     for made in ReadyMade.all { <Choice title={made.title} shape={made.outline()}/> }
+  </div>
+  <div class="choices lands" role="group" aria-label="Lands">
+    for land in Land.all {
+      <Choice title={land.title} shape={ready_made.lifted(land)}/>
+    }
   </div>
   <Slider
     label="Latitude"
@@ -44,7 +50,10 @@ pub view Controls() {
 }
 
 view Choice(title: Str, shape: Outline) {
-  <button aria-pressed={state.current.outline == shape} on.click={state.choose(shape)}>
-    {title}
-  </button>
+  fn choose() {
+    state.choose(shape)
+    helm.take_over()
+  }
+
+  <button aria-pressed={state.current.outline == shape} on.click={choose()}>{title}</button>
 }

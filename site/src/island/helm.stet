@@ -29,6 +29,13 @@ pub fn sail_to(goal: Place) {
   }
 }
 
+// Call this once another island has been chosen. A land has to stay where it was lifted.
+pub fn take_over() {
+  claim identical(state.current.outline, old state.current.outline)
+
+  if state.current.outline.origin is not none { (@grip, @voyage) = (none, none) }
+}
+
 task sail {
   run while @voyage is not none
 

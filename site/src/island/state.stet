@@ -26,7 +26,8 @@ pub live surveys = survey.on_every_map(@current)
 
 fn first_island() -> Island { Island(@drawn else ReadyMade.cat.outline(), home) }
 
-pub fn choose(shape: Outline) { @current = Island(shape, @current.center) }
+// A land is lifted where it lies, and any other island takes the last one's place.
+pub fn choose(shape: Outline) { @current = Island(shape, shape.origin else @current.center) }
 
 pub fn choose_drawing(dots: [Dot]) {
   choose(Outline(dots))

@@ -1,4 +1,5 @@
 import ../geometry/samples { AnyPlace }
+import ../world/lands { Land }
 import ./outline { Dot, Outline }
 import ./ready_made { ReadyMade }
 
@@ -45,4 +46,9 @@ test "the maps keep their promises to the thinnest island, at the poles and the 
       check_promises(Island(sliver, Place(longitude, F64(latitude))))
     }
   }
+}
+
+test "the maps keep their promises to the lands" (land: Land, at: AnyPlace) {
+  set_time_limit(120s)
+  check_promises(Island(ready_made.lifted(land), at.place()))
 }

@@ -1,0 +1,1 @@
+div.lands { display: grid; grid-template-columns: repeat(3, minmax(0, 1fr)) }

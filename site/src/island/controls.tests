@@ -1,0 +1,103 @@
+import test_tabs { BrowserTab, css, wait }
+import ../geometry/projection { Projection }
+import ../pointing { drag_on, is_inked, longest_jump, longest_side, middle_of, open_page, pad_of }
+import ../pointing { spot, strokes }
+
+with test_tabs
+
+fn lift(land: Str) -> BrowserTab {
+  tab = open_page()
+  tab.set_frame_rate(4)
+  tab.click(land)
+  tab
+}
+
+fn slide_to(tab: BrowserTab, latitude: Int, longitude: Int) {
+  tab.type("Latitude", "{latitude}")
+  tab.type("Longitude", "{longitude}")
+}
+
+fn position(tab: BrowserTab) -> Text { tab.texts(css("#island .position"))[..2].join(", ") }
+
+fn facts(tab: BrowserTab) -> List<Text> { tab.texts(css("#island .facts dd")) }
+
+fn growths(tab: BrowserTab) -> List<Text> { tab.texts(css(".apparent b")) }
+
+fn ink(tab: BrowserTab) -> List<List<(F64, F64)>> {
+  strokes(tab, "#island .plate_carree .pad .island")
+}
+
+fn has_isle_near(tab: BrowserTab, latitude: F64, longitude: F64) -> Bool {
+  ink(tab).any(shape => middle_of(shape).km_to(Place(longitude, latitude)) < 200.0)
+}
+
+test "each land is lifted where it lies, with its isles" {
+  tab = open_page()
+  for (land, area, corners, place) in [
+    ("Hrimland", "4.74", "128", "71° N, 51° E"),
+    ("Solmara", "50.6", "372", "0°, 51° E"),
+    ("Norvane", "29.6", "272", "49° N, 122° W"),
+    ("Vespera", "28.8", "296", "26° S, 93° W"),
+    ("Ombria", "23.5", "246", "2° S, 141° E"),
+    ("Farsouth", "8.91", "178", "85° S, 32° E"),
+  ] {
+    tab.click(land)
+    expect facts(tab) == ["{area} million km²", corners] and position(tab) == place
+    expect tab.texts(css("#island [aria-pressed=true]")) == [land]
+    expect ink(tab) == strokes(tab, "#island .plate_carree .{land.lower_ascii()}")
+  }
+}
+
+test "Vespera is split on the edge with no streak, and each close-up has all four parts" {
+  tab = lift("Vespera")
+  slide_to(tab, 0, 180)
+  expect tab.texts(css("#island .detail")).map(text => text.ends_with("split"))
+    == [true, true, true, true, true, false]
+  expect has_isle_near(tab, 0.0, 119.0) and has_isle_near(tab, -30.0, -138.0)
+  expect growths(tab)[1] == "×1.05"
+  for map in Projection.all {
+    card = "#island .{map.name}"
+    expect strokes(tab, "{card} .pad .island").all(shape => longest_side(shape) < 0.2)
+    expect strokes(tab, "{card} .pad .shore").all(line => longest_jump(line) < 0.2)
+    expect strokes(tab, "{card} .reading .island").size == 4
+    expect strokes(tab, "{card} .reading .truth").size == 3
+  }
+}
+
+test "a land is split when the edge cuts just an isle, but not when it passes between its coasts" {
+  tab = lift("Vespera")
+  slide_to(tab, 0, -119)
+  expect tab.count(css("#island .detail"), showing: "split") == 5
+  slide_to(tab, 0, -127)
+  expect tab.count(css("#island .detail"), showing: "split") == 0
+  expect has_isle_near(tab, 0.0, 172.0)
+}
+
+test "Vespera on the North Pole covers that one, and not the South" {
+  tab = lift("Vespera")
+  slide_to(tab, 90, 0)
+  expect is_inked(ink(tab), (1.0, 1.56)) and not is_inked(ink(tab), (1.0, -1.56))
+  expect growths(tab) == ["×3.93", "×∞", "×1.00", "×1.00", "×1.71", "×1.03"]
+}
+
+test "a land can be dragged by its isle, and its original stays" {
+  tab = lift("Vespera")
+  original = strokes(tab, "#island .mercator .vespera")
+  drag_on(tab, "island", :mercator, (-157, -12), (20, 10))
+  expect has_isle_near(tab, 10.0, 20.0) and facts(tab) == ["28.8 million km²", "296"]
+  expect strokes(tab, "#island .mercator .vespera") == original
+}
+
+test "a land that's lifted during a voyage or a drag stays on its original" {
+  tab = lift("Star")
+  tab.click("North")
+  wait(1s)
+  tab.click("Ombria")
+  wait(6s)
+  expect position(tab) == "2° S, 141° E"
+
+  tab.finger_down(pad_of("island", :mercator), spot(:mercator, 141, 0).0, 0.0)
+  tab.press_in("Norvane", "enter")
+  tab.cancel_touch()
+  expect position(tab) == "49° N, 122° W"
+}

@@ -1,0 +1,50 @@
+import ../drawing/paths
+import ../geometry/figure
+import ../geometry/samples { AnyPlace }
+import ../geometry/sphere { Frame, Place, Vector }
+import ../pointing { is_inked, longest_side, read_path }
+import ./island { Island }
+
+test "a lifted land lies on its original, corner for corner" {
+  land = each(Land.all)
+  shape = lifted(land)
+  coasts = Island(shape, shape.origin else panic("it has no place")).coasts()
+  originals = lands.coasts().filter(coast => coast.land == land)
+  expect coasts.map(coast => coast.size) == originals.map(coast => coast.corners.size)
+  for i, coast in coasts {
+    for j, corner in coast { expect (corner - originals[i].corners[j]).length() < 1e-12 }
+  }
+}
+
+// Casts the near side of the globe onto a board, where a coast's sides are straight.
+fn cast(local: Vector) -> (F64, F64) { (local.x / local.z, local.y / local.z) }
+
+fn expect_ink_inside(subject: Island) {
+  (coasts, frame) = (subject.coasts(), Frame.at(subject.center))
+  shadow = coasts.map(coast => frame.all_to_local(coast).map(cast))
+  ink = read_path(paths.fills(coasts.map(coast => figure.shape(coast)), :flat(:plate_carree)))
+  for shape in ink { expect longest_side(shape) < 0.08 }
+  for latitude in [-89.0, -70.0, -45.0, -15.0, 15.0, 45.0, 70.0, 89.0] {
+    for longitude in [-179.0, -130.0, -80.0, -25.0, 25.0, 80.0, 130.0, 179.0] {
+      vector = Place(longitude, latitude).vector()
+      if coasts.any(coast => coast.any(corner => (corner - vector).length() < 0.02)) { continue }
+      local = frame.to_local(vector)
+      expect is_inked(ink, (longitude.to_radians(), latitude.to_radians()))
+        == (local.z > 0.0 and is_inked(shadow, cast(local)))
+    }
+  }
+}
+
+test "a land is inked inside its coasts and nowhere else, wherever it's put" (
+  land: Land,
+  at: AnyPlace,
+) {
+  expect_ink_inside(Island(lifted(land), at.place()))
+}
+
+test "a land is inked inside its coasts all the way from pole to pole" {
+  shape = lifted(each(Land.all))
+  for latitude in -90..=90 by 3 {
+    expect_ink_inside(Island(shape, Place(171.0, F64(latitude))))
+  }
+}
