@@ -1,4 +1,4 @@
-// A latitude or a longitude, in whole degrees from -limit to limit.
+// A latitude, a longitude or a turn, in whole degrees from -limit to limit.
 pub view Slider(label: Str, limit: Int, degrees: F64, text: Str, on.slide: F64) {
   <label class="slider">
     <span>{label}</span>

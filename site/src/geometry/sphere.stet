@@ -61,13 +61,20 @@ fn signed_area(a: Vector, b: Vector, c: Vector) -> F64 {
 
 pub fn square_km(area: F64) -> F64 { area * radius_km * radius_km }
 
-// The rotation of the globe that carries 0°, 0° to some place, and keeps north pointing north.
+// A rotation of the globe that carries 0°, 0° to some place.
 pub type Frame { east: Vector, north: Vector, up: Vector }
 
+// The one that keeps north pointing north.
 pub fn Frame.at(place: Place) -> Frame {
   up = place.vector()
   east = Place(place.longitude + 90.0, 0.0).vector()
   Frame { east, north: up.cross(east), up }
+}
+
+// Turns it clockwise about its place, as seen from above.
+pub fn Frame.turned(self, degrees: F64) -> Frame {
+  (sine, cosine) = (degrees.to_radians().sin(), degrees.to_radians().cos())
+  Frame { east: @east * cosine - @north * sine, north: @north * cosine + @east * sine, up: @up }
 }
 
 pub fn Frame.to_world(self, local: Vector) -> Vector {

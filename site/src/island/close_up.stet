@@ -63,7 +63,8 @@ fn middle_longitude(pieces: [List<Place>]) -> F64 {
 // the shape very nearly.
 fn true_shape(subject: Island, map: Projection) -> List<Polygon> {
   // North is toward the middle of the polar map, so the shape is turned to match.
-  turn = if map == :polar { subject.center.longitude.to_radians() } else { 0.0 }
+  north = if map == :polar { subject.center.longitude } else { 0.0 }
+  turn = (north - subject.turn).to_radians()
   rotation = vec2(turn.cos(), turn.sin())
   subject.outline.coasts.map(coast => {
     coast.map(corner => corner.xy().rotate(rotation) * (2.0 / (1.0 + corner.z)).sqrt())

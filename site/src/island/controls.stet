@@ -41,11 +41,19 @@ pub view Controls() {
     text={wording.longitude(@center.longitude)}
     on.slide={helm.move_to(Place { ..@center, longitude: value })}
   />
+  <Slider
+    label="Turn"
+    limit={180}
+    degrees={state.current.turn}
+    text={wording.turn(state.current.turn)}
+    on.slide={helm.turn_to(value)}
+  />
   <div class="choices" role="group" aria-label="Sail to">
     <span>"Sail to"</span>
     for destination in Destination.all {
       <button on.click={helm.sail_to(destination.from(@center))}>{destination.title}</button>
     }
+    <button on.click={helm.sail_home()}>"Home"</button>
   </div>
 }
 

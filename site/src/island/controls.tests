@@ -1,7 +1,7 @@
 import test_tabs { BrowserTab, css, wait }
 import ../geometry/projection { Projection }
 import ../pointing { drag_on, is_inked, longest_jump, longest_side, middle_of, open_page, pad_of }
-import ../pointing { spot, strokes }
+import ../pointing { point_to, spot, strokes }
 
 with test_tabs
 
@@ -18,6 +18,8 @@ fn slide_to(tab: BrowserTab, latitude: Int, longitude: Int) {
 }
 
 fn position(tab: BrowserTab) -> Text { tab.texts(css("#island .position"))[..2].join(", ") }
+
+fn turn(tab: BrowserTab) -> Text { tab.texts(css("#island .position"))[2] }
 
 fn facts(tab: BrowserTab) -> List<Text> { tab.texts(css("#island .facts dd")) }
 
@@ -100,4 +102,80 @@ test "a land that's lifted during a voyage or a drag stays on its original" {
   tab.press_in("Norvane", "enter")
   tab.cancel_touch()
   expect position(tab) == "49° N, 122° W"
+}
+
+test "Ombria turns clockwise with its isle, until another island is chosen" {
+  tab = lift("Ombria")
+  slide_to(tab, 40, 0)
+  expect growths(tab)[1] == "×3.75" and has_isle_near(tab, 68.0, -103.0)
+  tab.type("Turn", "90")
+  expect growths(tab)[1] == "×1.57" and has_isle_near(tab, 38.0, 77.0)
+  expect facts(tab) == ["23.5 million km²", "246"]
+  expect position(tab) == "40° N, 0°" and turn(tab) == "90°"
+  tab.click("Cat")
+  expect position(tab) == "40° N, 0°" and turn(tab) == "0°" and tab.value("Turn") == "0"
+}
+
+fn first_heading(tab: BrowserTab, selector: Str) -> F64 {
+  [from, to, ..] = strokes(tab, selector)[0] else panic("it has no sides")
+  (to.1 - from.1).atan2(to.0 - from.0).to_degrees()
+}
+
+test "the true outline in a close-up turns with the island" {
+  tab = lift("Cat")
+  tab.type("Turn", "-70")
+
+  // Each map is nearly true at this latitude, so both coasts leave the cat's ear the same way.
+  for (map, latitude) in [("mercator", 0), ("polar", 90)] {
+    slide_to(tab, latitude, 40)
+    drawn = first_heading(tab, "#island .{map} .pad .shore")
+    expect first_heading(tab, ".{map} .reading .truth").is_near(drawn, 1.0)
+  }
+}
+
+test "a turned island is held by the spot that was pressed, even if it's turned again meanwhile" {
+  tab = lift("Ombria")
+  slide_to(tab, 40, 0)
+  tab.type("Turn", "90")
+  point_to(tab, "island", :mercator, (77, 38))
+  tab.pointer_down()
+  point_to(tab, "island", :mercator, (-60, 10))
+  expect has_isle_near(tab, 10.0, -60.0) and turn(tab) == "90°"
+  tab.type("Turn", "10")
+  point_to(tab, "island", :mercator, (-50, 30))
+  expect has_isle_near(tab, 30.0, -50.0) and turn(tab) == "10°"
+}
+
+test "only a voyage home undoes the turn, and it puts a land back on its original" {
+  tab = lift("Norvane")
+  tab.set_reduced_motion(each(false, true))
+  tab.type("Turn", "-135")
+  tab.click("Edge")
+  wait(6s)
+  expect position(tab) == "45° N, 180°" and turn(tab) == "−135°"
+  tab.click("Home")
+  wait(6s)
+  expect position(tab) == "49° N, 122° W" and turn(tab) == "0°"
+  expect ink(tab) == strokes(tab, "#island .plate_carree .norvane")
+}
+
+test "an island that's chosen on a land's way home goes to its own, unturned" {
+  tab = lift("Norvane")
+  tab.type("Turn", "120")
+  tab.click("Home")
+  wait(1s)
+  tab.click("Cat")
+  wait(1s)
+  expect turn(tab) == "0°"
+  wait(6s)
+  expect position(tab) == "0°, 28° W" and turn(tab) == "0°"
+}
+
+test "the Turn slider takes over from a voyage home" {
+  tab = lift("Star")
+  tab.click("Home")
+  wait(1s)
+  tab.type("Turn", "45")
+  wait(6s)
+  expect turn(tab) == "45°"
 }

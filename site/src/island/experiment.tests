@@ -14,7 +14,7 @@ fn square_at(longitude: Int, latitude: Int) -> BrowserTab {
   tab
 }
 
-fn position(tab: BrowserTab) -> Text { tab.texts(css(".position")).join(", ") }
+fn position(tab: BrowserTab) -> Text { tab.texts(css(".position"))[..2].join(", ") }
 
 fn facts(tab: BrowserTab) -> List<Text> { tab.texts(css("#island .facts dd")) }
 

@@ -1,5 +1,5 @@
 // The ways that the island is moved. They're kept apart from the island's var, so that all of them
-// have to go through `state.put_at`, which is proved to keep its outline.
+// have to go through `state.put_at` or `state.turn_to`, which are proved to keep its outline.
 import ../bench/pad { Gesture }
 import ../geometry/sphere { Place, Vector }
 import ../motion
@@ -19,6 +19,13 @@ pub fn move_to(place: Place) {
   state.put_at(place)
 }
 
+pub fn turn_to(degrees: F64) {
+  claim identical(state.current.outline, old state.current.outline)
+
+  @voyage = none
+  state.turn_to(degrees)
+}
+
 pub fn sail_to(goal: Place) {
   claim identical(state.current.outline, old state.current.outline)
 
@@ -29,11 +36,20 @@ pub fn sail_to(goal: Place) {
   }
 }
 
-// Call this once another island has been chosen. A land has to stay where it was lifted.
+pub fn sail_home() {
+  claim identical(state.current.outline, old state.current.outline)
+
+  sail_to(state.current.outline.origin else state.home)
+  if edit @voyage is some(trip) { trip.turn_to_undo = state.current.turn } else { turn_to(0.0) }
+}
+
+// Call this once another island has been chosen. A land has to stay where it was lifted, and no
+// island should go on to another's home.
 pub fn take_over() {
   claim identical(state.current.outline, old state.current.outline)
 
   if state.current.outline.origin is not none { (@grip, @voyage) = (none, none) }
+  if @voyage is some(trip) and trip.turn_to_undo is not none { sail_home() }
 }
 
 task sail {
@@ -48,6 +64,7 @@ fn sail_on(seconds: F64) {
   var trip = @voyage else return
   trip.elapsed += seconds
   state.put_at(trip.position())
+  if trip.turn() is some(degrees) { state.turn_to(degrees) }
   @voyage = if trip.is_over() { none } else { trip }
 }
 
@@ -71,5 +88,5 @@ fn grip_at(place: Place) -> Grip {
 
 fn carry_to(place: Place) {
   spot = @grip?.spot else return
-  move_to(sphere.center_to_put(spot, place, state.current.center))
+  move_to(state.current.center_to_put(spot, place))
 }

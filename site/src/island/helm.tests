@@ -18,7 +18,7 @@ fn open_pennant() -> BrowserTab {
   tab
 }
 
-fn position(tab: BrowserTab) -> Text { tab.texts(css(".position")).join(", ") }
+fn position(tab: BrowserTab) -> Text { tab.texts(css(".position"))[..2].join(", ") }
 
 fn expect_pennant(tab: BrowserTab) {
   expect tab.texts(css("#island .facts dd")) == ["7.23 million km²", "5"]
@@ -60,6 +60,7 @@ test "the sliders keep her island, right up to their ends" {
   tab = open_pennant()
   for (slider, degrees) in [
     ("Longitude", "180"), ("Latitude", "90"), ("Longitude", "-180"), ("Latitude", "-90"),
+    ("Turn", "180"), ("Turn", "-180"),
   ] {
     tab.type(slider, degrees)
     expect_pennant(tab)
@@ -70,7 +71,7 @@ test "the sliders keep her island, right up to their ends" {
 
 const tour = [
   ("North", "60° N, 28° W"), ("Pole", "90° N, 28° W"), ("Edge", "45° N, 180°"),
-  ("Equator", "0°, 180°"),
+  ("Equator", "0°, 180°"), ("Home", "0°, 28° W"),
 ]
 
 test "a voyage keeps her island at every frame" {

@@ -1,6 +1,6 @@
 import ../drawing/paths
 import ../geometry/figure
-import ../geometry/samples { AnyPlace }
+import ../geometry/samples { AnyPlace, AnyTurn }
 import ../geometry/sphere { Frame, Place, Vector }
 import ../pointing { is_inked, longest_side, read_path }
 import ./island { Island }
@@ -35,11 +35,14 @@ fn expect_ink_inside(subject: Island) {
   }
 }
 
-test "a land is inked inside its coasts and nowhere else, wherever it's put" (
+test "a land is inked inside its coasts and nowhere else, however it's put" (
   land: Land,
   at: AnyPlace,
+  turn: AnyTurn,
 ) {
-  expect_ink_inside(Island(lifted(land), at.place()))
+  var subject = Island(lifted(land), at.place())
+  subject.turn_to(F64(turn))
+  expect_ink_inside(subject)
 }
 
 test "a land is inked inside its coasts all the way from pole to pole" {

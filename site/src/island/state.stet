@@ -39,6 +39,16 @@ pub fn put_at(place: Place) {
   claim identical(@current.true_area(), old @current.true_area())
   claim @current.corner_count() == old @current.corner_count()
   claim if place.is_on_map() { @current.center == place }
+  claim identical(@current.turn, old @current.turn)
 
   @current.move_to(place)
+}
+
+pub fn turn_to(degrees: F64) {
+  claim identical(@current.outline, old @current.outline)
+  claim identical(@current.true_area(), old @current.true_area())
+  claim @current.corner_count() == old @current.corner_count()
+  claim identical(@current.turn, degrees) and identical(@current.center, old @current.center)
+
+  @current.turn_to(degrees)
 }

@@ -21,10 +21,13 @@ pub fn Destination.from(self, start: Place) -> Place {
 
 const voyage_seconds = 2.0
 
-pub data Voyage { from: Place, goal: Place, elapsed: F64 = 0.0 }
+// Only a voyage home has a turn to undo.
+pub data Voyage { from: Place, goal: Place, turn_to_undo: F64? = none, elapsed: F64 = 0.0 }
 
 pub fn Voyage.is_over(self) -> Bool { @elapsed >= voyage_seconds }
 
-pub fn Voyage.position(self) -> Place {
-  @from.toward(@goal, motion.eased(@elapsed, 0.0, voyage_seconds))
-}
+pub fn Voyage.position(self) -> Place { @from.toward(@goal, @progress()) }
+
+pub fn Voyage.turn(self) -> F64? { @turn_to_undo.map(turn => turn - turn * @progress()) }
+
+fn Voyage.progress(self) -> F64 { motion.eased(@elapsed, 0.0, voyage_seconds) }

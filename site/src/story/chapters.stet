@@ -2,6 +2,7 @@
 import icons { Icon }
 import ../badge { Badge }
 import ../geometry/projection { Projection }
+import ../wording
 import ../world/scenery
 
 pub view Opening() {
@@ -39,7 +40,7 @@ view Bar(label: Str, share: F64) {
   <div class="bar">
     <span>{label}</span>
     <i style.width="{share * 36.0}%"></i>
-    <b>"{(share * 100.0).to_fixed(0)}%"</b>
+    <b>{wording.share(share)}</b>
   </div>
 }
 
