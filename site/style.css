@@ -13,6 +13,7 @@
   --island: #e2492b;
   --island-edge: #7d1c0a;
   --ember: #ff9273;
+  --gold: #f5d27f;
   --font-heading: "Iowan Old Style", "Palatino Linotype", Palatino, Georgia, "Liberation Serif", serif;
   --font-sans: "Avenir Next", "Segoe UI", Roboto, "Helvetica Neue", "Liberation Sans", sans-serif;
 }

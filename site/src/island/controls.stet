@@ -1,8 +1,9 @@
-// The island's true figures, and the controls that choose and move it.
+// The island's true figures, and the controls that choose, move and compare it.
 import ../bench/slider { Slider }
 import ../geometry/sphere { Place }
 import ../wording
 import ../world/lands { Land }
+import ./comparison
 import ./helm
 import ./outline { Outline }
 import ./ready_made { ReadyMade }
@@ -54,6 +55,27 @@ pub view Controls() {
       <button on.click={helm.sail_to(destination.from(@center))}>{destination.title}</button>
     }
     <button on.click={helm.sail_home()}>"Home"</button>
+  </div>
+  <Comparing/>
+}
+
+view Comparing() {
+  <div class="comparing">
+    <label>
+      <span>"Compare with"</span>
+      <select
+        value={comparison.other?.land.name else "nothing"}
+        on.change={comparison.pick(Land.from_name(value))}
+      >
+        <option value="nothing">"Nothing"</option>
+        for land in Land.all { <option value={land.name}>{land.title}</option> }
+      </select>
+    </label>
+    <p class="truly" role="status">
+      if comparison.other is some(other) {
+        "Truly {wording.share(other.true_share(state.current))} of {other.name()}"
+      }
+    </p>
   </div>
 }
 

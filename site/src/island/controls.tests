@@ -5,27 +5,27 @@ import ../pointing { point_to, spot, strokes }
 
 with test_tabs
 
-fn lift(land: Str) -> BrowserTab {
+pub fn lift(land: Str) -> BrowserTab {
   tab = open_page()
   tab.set_frame_rate(4)
   tab.click(land)
   tab
 }
 
-fn slide_to(tab: BrowserTab, latitude: Int, longitude: Int) {
+pub fn slide_to(tab: BrowserTab, latitude: Int, longitude: Int) {
   tab.type("Latitude", "{latitude}")
   tab.type("Longitude", "{longitude}")
 }
 
-fn position(tab: BrowserTab) -> Text { tab.texts(css("#island .position"))[..2].join(", ") }
+pub fn position(tab: BrowserTab) -> Text { tab.texts(css("#island .position"))[..2].join(", ") }
 
-fn turn(tab: BrowserTab) -> Text { tab.texts(css("#island .position"))[2] }
+pub fn turn(tab: BrowserTab) -> Text { tab.texts(css("#island .position"))[2] }
 
 fn facts(tab: BrowserTab) -> List<Text> { tab.texts(css("#island .facts dd")) }
 
-fn growths(tab: BrowserTab) -> List<Text> { tab.texts(css(".apparent b")) }
+pub fn growths(tab: BrowserTab) -> List<Text> { tab.texts(css(".apparent b")) }
 
-fn ink(tab: BrowserTab) -> List<List<(F64, F64)>> {
+pub fn ink(tab: BrowserTab) -> List<List<(F64, F64)>> {
   strokes(tab, "#island .plate_carree .pad .island")
 }
 

@@ -8,6 +8,7 @@ import ../drawing/surface { Surface }
 import ../geometry/figure { Figure }
 import ../geometry/projection { Projection }
 import ../geometry/sphere { Place }
+import ./comparison
 import ./controls { Controls }
 import ./helm
 import ./reading { Reading }
@@ -31,6 +32,7 @@ pub view Experiment() {
           <Shape
             traced={figure.shapes_in(frame, state.current.coasts())}
             center={frame.local_place(state.current.center)}
+            other={figure.shapes_in(frame, comparison.other?.coasts else [])}
             on={surface.globe}
           />
         }
@@ -48,7 +50,7 @@ pub view Experiment() {
                 size={bench.name_size(@large)}
               />
             }
-            <Shape traced={state.traced} center={state.current.center} on={:flat(survey.map)}/>
+            <Shape traced={state.traced} center={state.current.center} other={comparison.traced} on={:flat(survey.map)}/>
           }
           view reading() { <Reading survey={survey}/> }
         </MapCard>
@@ -57,9 +59,18 @@ pub view Experiment() {
   </Bench>
 }
 
-view Shape(traced: [Figure], center: Place, on: Surface) {
+// The island, and the `other` that it's compared with, if there is one.
+view Shape(traced: [Figure], center: Place, other: [Figure], on: Surface) {
   <Handle at={on.point(center)}>
     <path class="island" d={paths.fills(traced, on)}/>
     <path class="shore" d={paths.lines(traced, on)}/>
   </Handle>
+  if not other.is_empty() { <OtherCoast traced={other} on={on}/> }
+}
+
+view OtherCoast(traced: [Figure], on: Surface) {
+  live path = paths.lines(traced, on)
+
+  <path class="halo" d={@path}/>
+  <path class="compared" d={@path}/>
 }

@@ -7,6 +7,7 @@ svg { flex: none; width: 4.3em; height: 4.3em; padding: 0.3em; overflow: visible
 b { color: var(--ember); font: 1.7em / 1 var(--font-heading) }
 b.true { color: var(--paper) }
 span { display: inline-block }
+.share { color: var(--gold); font-weight: 600 }
 .detail { color: var(--faded) }
 
 @container beside-map (min-width: 0) {

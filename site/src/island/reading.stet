@@ -2,8 +2,10 @@
 import ../drawing/paths
 import ../wording
 import ./close_up { CloseUp }
+import ./comparison
 import ./state
 import ./survey { Survey }
+import ./yardstick { Yardstick }
 
 pub view Reading(survey: Survey) {
   live close = CloseUp(state.current, state.traced, survey.map)
@@ -24,9 +26,15 @@ pub view Reading(survey: Survey) {
           <b>"×∞"</b> " " <span>"it would never end"</span>
         }
       </p>
+      if comparison.other is some(other) { <p class="share">{describe_share(survey, other)}</p> }
       <p class="detail">{describe_angles(survey) + describe_cuts(survey)}</p>
     </div>
   </div>
+}
+
+fn describe_share(survey: Survey, other: Yardstick) -> Text {
+  share = other.apparent_share(state.current, survey) else return "Can't be compared here"
+  "Looks {wording.share(share)} of {other.name()}"
 }
 
 fn describe_angles(survey: Survey) -> Text {

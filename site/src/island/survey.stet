@@ -2,7 +2,7 @@
 import ../geometry/figure { Figure }
 import ../geometry/projection { Projection }
 import ../geometry/seam
-import ../geometry/sphere { Place }
+import ../geometry/sphere { Place, Vector }
 import ./island { Island }
 
 pub data Survey {
@@ -16,13 +16,14 @@ pub data Survey {
 // This is much finer than a drawing needs, since a thin island has a lot of coast for its area.
 const measuring_step = seam.degree / 3
 
-pub fn on_every_map(subject: Island) -> List<Survey> {
-  coasts = subject.coasts()
+pub fn on_every_map(subject: Island) -> List<Survey> { of_coasts(subject.coasts(), subject.true_area()) }
+
+pub fn of_coasts(coasts: [List<Vector>], true_area: F64) -> List<Survey> {
   traced = coasts.map(corners => figure.shape(corners, step: measuring_step))
   places = coasts.flat_map(corners => extremes(figure.shape(corners)))
   Projection.all.map(map => Survey {
     map,
-    growth: area_on(map, traced).map(area => area / subject.true_area()),
+    growth: area_on(map, traced).map(area => area / true_area),
     angle_error: places.map(place => map.angle_error(place)).max() else panic("it has no coast"),
   })
 }

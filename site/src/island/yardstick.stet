@@ -1,0 +1,40 @@
+// Something that lies still, for the island to be compared with.
+import ../geometry/sphere { Place, Vector }
+import ../world/lands { Land }
+import ./island { Island }
+import ./outline { Outline }
+import ./survey { Survey }
+
+pub type Yardstick {
+  pub readonly land: Land,
+  pub readonly coasts: List<List<Vector>>,
+  pub readonly center: Place,
+  true_area: F64,
+  surveys: List<Survey>,
+}
+
+pub fn Yardstick.of_land(land: Land) -> Yardstick {
+  coasts = lands.coasts_of(land)
+  shape = Outline.lifted(coasts)
+  Yardstick {
+    land,
+    coasts,
+    center: shape.origin else panic("a land has a place"),
+    true_area: shape.area,
+    surveys: survey.of_coasts(coasts, shape.area),
+  }
+}
+
+pub fn Yardstick.name(self) -> Str { @land.title }
+
+pub fn Yardstick.true_share(self, subject: Island) -> F64 { subject.true_area() / @true_area }
+
+// The share by apparent areas, on the map that `seen` measured the island on. It's none if either
+// is endless there.
+pub fn Yardstick.apparent_share(self, subject: Island, seen: Survey) -> F64? {
+  claim if seen.map.keeps == :areas { identical(result, some(@true_share(subject))) }
+
+  // Measuring is a few millionths out, which could round a share the other way.
+  if seen.map.keeps == :areas { return @true_share(subject) }
+  @true_share(subject) * (try seen.growth) / (try @surveys[Int(seen.map)].growth)
+}
