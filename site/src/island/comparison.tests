@@ -1,7 +1,7 @@
 import test_tabs { BrowserTab, css, wait }
 import ../geometry/projection { Projection }
-import ../pointing { strokes }
-import ./controls { growths, lift, position }
+import ../pointing { drag_on, strokes }
+import ./controls { growths, ink, lift, position, turn }
 
 with test_tabs
 
@@ -50,5 +50,90 @@ test "the land is outlined over the island on the globe and the six maps, and no
   for picture in Projection.all.map(map => map.name) + ["globe"] {
     outline = strokes(tab, "#island .{picture} .compared")
     expect outline.size == 2 and outline == strokes(tab, "#island .{picture} .solmara + .coast")
+  }
+}
+
+fn sail(tab: BrowserTab, button: Str) {
+  tab.click(button)
+  wait(6s)
+}
+
+fn expect_hrimland_on_solmara(tab: BrowserTab) {
+  expect position(tab) == "0°, 51° E" and growths(tab)[1] == "×1.01"
+  expect truly(tab) == "Truly 9.4% of Solmara"
+  expect shares(tab) == looks("8.9 8.5 9.4 9.4 9.1 8.9", "Solmara")
+}
+
+test "Hrimland shrinks when it's laid on Solmara, and swells again at home" {
+  tab = lift("Hrimland")
+  expect tab.is_disabled("Lay it on top")
+  tab.type("Compare with", "Solmara")
+  sail(tab, "Lay it on top")
+  expect_hrimland_on_solmara(tab)
+  sail(tab, "Home")
+  expect shares(tab) == looks("28 95 9.4 9.4 18 5.8", "Solmara") and growths(tab)[1] == "×11.2"
+}
+
+test "Solmara covers the North Pole when it's laid on Hrimland" {
+  tab = lift("Solmara")
+  tab.type("Compare with", "Hrimland")
+  sail(tab, "Lay it on top")
+  expect truly(tab) == "Truly 1,067% of Hrimland" and growths(tab)[1] == "×∞"
+  expect shares(tab) == looks("962 - 1,067 1,067 939 1,113", "Hrimland")
+  expect strokes(tab, "#island .mercator .handle ~ .compared")
+    == strokes(tab, "#island .mercator .hrimland + .coast")
+}
+
+test "a copy stays as the island sails off or is replaced, and goes when Nothing is picked" {
+  tab = lift("Square")
+  square = ink(tab)
+  tab.click("Leave a copy")
+  expect tab.value("Compare with") == "copy" and tab.count(css(".copy")) == 7
+  sail(tab, "North")
+  expect truly(tab) == "Truly 100% of the copy"
+  expect shares(tab) == looks("203 428 100 100 152 67", "the copy")
+
+  tab.click("Hrimland")
+  expect strokes(tab, ".plate_carree .copy") == square
+  expect truly(tab) == "Truly 85% of the copy" and shares(tab)[1] == "Looks 945% of the copy"
+
+  tab.type("Compare with", "Nothing")
+  expect tab.count(css(".copy, .compared")) == 0 and truly(tab) == "" and shares(tab) == []
+}
+
+test "a second copy replaces the first, turn and all, and a land replaces that" {
+  tab = lift("Cat")
+  tab.click("Leave a copy")
+  tab.click("Ombria")
+  tab.type("Turn", "60")
+  tab.click("Leave a copy")
+  expect strokes(tab, ".plate_carree .copy") == ink(tab) and truly(tab) == "Truly 100% of the copy"
+  tab.type("Compare with", "Norvane")
+  expect tab.count(css(".copy")) == 0 and truly(tab) == "Truly 79% of Norvane"
+}
+
+fn what_lies_still(tab: BrowserTab) -> List<Text?> {
+  (Land.all.map(land => land.name) + ["copy", "compared"]).map(
+    name => tab.attribute(css("#island .mercator .{name}"), "d")
+  )
+}
+
+test "no kind of move changes the copy, the lands, or the share that's true" {
+  set_time_limit(120s)
+  tab = lift("Square")
+  tab.click("Leave a copy")
+  tab.click("Hrimland")
+  before = what_lies_still(tab)
+  for move in ["Turn", "Latitude", "Longitude", "drag", "Pole", "Edge", "Lay it on top", "Home"] {
+    was = ink(tab)
+    match move {
+      "Turn" | "Latitude" | "Longitude" => tab.type(move, "-50")
+      "drag" => drag_on(tab, "island", :mollweide, (-50, -50), (100, 30))
+      else => sail(tab, move)
+    }
+
+    expect ink(tab) != was and what_lies_still(tab) == before
+    expect truly(tab) == "Truly 85% of the copy" and shares(tab)[2..4] == looks("85 85", "the copy")
+    if move == "Lay it on top" { expect position(tab) == "0°, 28° W" and turn(tab) == "−50°" }
   }
 }

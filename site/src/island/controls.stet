@@ -64,13 +64,18 @@ view Comparing() {
     <label>
       <span>"Compare with"</span>
       <select
-        value={comparison.other?.land.name else "nothing"}
-        on.change={comparison.pick(Land.from_name(value))}
+        value={if comparison.is_copy { "copy" } else { comparison.other?.land?.name else "nothing" }}
+        on.change={if value != "copy" { comparison.pick(Land.from_name(value)) }}
       >
         <option value="nothing">"Nothing"</option>
         for land in Land.all { <option value={land.name}>{land.title}</option> }
+        if comparison.is_copy { <option value="copy">"The copy"</option> }
       </select>
     </label>
+    <div class="choices">
+      <button on.click={comparison.leave_copy()}>"Leave a copy"</button>
+      <button disabled={comparison.other is none} on.click={helm.lay_on_top()}>"Lay it on top"</button>
+    </div>
     <p class="truly" role="status">
       if comparison.other is some(other) {
         "Truly {wording.share(other.true_share(state.current))} of {other.name()}"

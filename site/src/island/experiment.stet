@@ -61,6 +61,7 @@ pub view Experiment() {
 
 // The island, and the `other` that it's compared with, if there is one.
 view Shape(traced: [Figure], center: Place, other: [Figure], on: Surface) {
+  if comparison.is_copy { <path class="copy" d={paths.fills(other, on)}/> }
   <Handle at={on.point(center)}>
     <path class="island" d={paths.fills(traced, on)}/>
     <path class="shore" d={paths.lines(traced, on)}/>

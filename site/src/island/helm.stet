@@ -3,6 +3,7 @@
 import ../bench/pad { Gesture }
 import ../geometry/sphere { Place, Vector }
 import ../motion
+import ./comparison
 import ./state
 import ./voyages { Voyage }
 
@@ -41,6 +42,12 @@ pub fn sail_home() {
 
   sail_to(state.current.outline.origin else state.home)
   if edit @voyage is some(trip) { trip.turn_to_undo = state.current.turn } else { turn_to(0.0) }
+}
+
+pub fn lay_on_top() {
+  claim identical(state.current.outline, old state.current.outline)
+
+  if comparison.other is some(other) { sail_to(other.center) }
 }
 
 // Call this once another island has been chosen. A land has to stay where it was lifted, and no

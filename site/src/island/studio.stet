@@ -81,7 +81,10 @@ type Verdict { text: Text, is_sound: Bool = false }
 
 fn judge(coast: [Dot]) -> Verdict {
   shape = Outline(coast) catch flaw { return Verdict { text: advice(flaw) } }
-  Verdict { text: "{wording.area(shape.area)}, with {shape.corner_count()} corners.", is_sound: true }
+  Verdict {
+    text: "{wording.area(shape.area)}, with {shape.corner_count()} corners.",
+    is_sound: true,
+  }
 }
 
 fn advice(flaw: outline.Flaw) -> Text {

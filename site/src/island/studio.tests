@@ -221,3 +221,20 @@ test "whatever she does, in either of two tabs, her corners are on the board or 
     expect tab.count(css("#board circle")) == sketched
   }
 }
+
+test "a launch undoes the turn, and a reload brings back the drawing and nothing else" {
+  tab = open_page()
+  tab.type("Turn", "30")
+  tab.click("Draw your own island")
+  click_corners(tab, small_square)
+  tab.click("Launch")
+  expect tab.value("Turn") == "0"
+  kept = tab.stored(:local, "island")
+
+  tab.click("Norvane")
+  tab.type("Turn", "90")
+  tab.click("Leave a copy")
+  tab.reload()
+  expect facts(tab) == ["637,000 km²", "4"] and tab.stored(:local, "island") == kept
+  expect tab.value("Turn") == "0" and tab.value("Compare with") == "nothing"
+}

@@ -6,7 +6,8 @@ import ./outline { Outline }
 import ./survey { Survey }
 
 pub type Yardstick {
-  pub readonly land: Land,
+  // It's none for a copy that the reader has left.
+  pub readonly land: Land?,
   pub readonly coasts: List<List<Vector>>,
   pub readonly center: Place,
   true_area: F64,
@@ -25,7 +26,17 @@ pub fn Yardstick.of_land(land: Land) -> Yardstick {
   }
 }
 
-pub fn Yardstick.name(self) -> Str { @land.title }
+pub fn Yardstick.copy_of(subject: Island) -> Yardstick {
+  Yardstick {
+    land: none,
+    coasts: subject.coasts(),
+    center: subject.center,
+    true_area: subject.true_area(),
+    surveys: survey.on_every_map(subject),
+  }
+}
+
+pub fn Yardstick.name(self) -> Str { @land?.title else "the copy" }
 
 pub fn Yardstick.true_share(self, subject: Island) -> F64 { subject.true_area() / @true_area }
 
