@@ -1,4 +1,4 @@
-import test_tabs { css, open_tab, wait }
+import test_tabs { BrowserTab, css, open_tab, wait }
 import ./pointing { open_page }
 
 with test_tabs
@@ -43,4 +43,39 @@ test "clicking about at random never breaks the page" {
   tab = open_page()
   tab.set_frame_rate(2)
   tab.run_random_steps(40)
+}
+
+// This has every button, and about the longest readings that there are.
+fn busiest_page() -> BrowserTab {
+  tab = open_page()
+  tab.resize(1366, 768)
+  tab.store(:local, "island", `{"dots":[{"x":270,"y":270},{"x":330,"y":270},{"x":270,"y":330}]}`)
+  for button in ["Yours", "Leave a copy", "Solmara"] { tab.click(button) }
+  tab.type("Longitude", "180")
+  tab.type("Latitude", "54")
+  tab.click(css("nav a", text: "Slide an island"))
+  tab
+}
+
+test "the globe, the controls and the six maps fit a laptop's window while she compares" {
+  tab = busiest_page()
+  for box in tab.bounding_boxes(css("#island .map, #island .globe, #island .controls")) {
+    expect box.y >= 0.0 and box.y + box.height <= 768.0 and box.height > 180.0
+  }
+}
+
+test "a reading with a share stays off its map and inside its card, at any width" {
+  set_time_limit(120s)
+  tab = busiest_page()
+  for width in [390, 820, 1050, 1200, 1366, 1920] {
+    tab.resize(width, 768)
+    expect not tab.overflows_horizontally(css("html"))
+    cards = tab.bounding_boxes(css("#island .map"))
+    pictures = tab.bounding_boxes(css("#island .picture"))
+    for i, words in tab.bounding_boxes(css("#island .reading > div")) {
+      map = pictures[i]
+      expect words.y >= map.y + map.height or words.x >= map.x + map.width
+      expect words.y + words.height <= cards[i].y + cards[i].height
+    }
+  }
 }

@@ -18,49 +18,53 @@ pub view Controls() {
     <div><dt>"True area"</dt><dd>{wording.area(state.current.true_area())}</dd></div>
     <div><dt>"Corners"</dt><dd>"{state.current.corner_count()}"</dd></div>
   </dl>
-  <Studio/>
-  <div class="choices" role="group" aria-label="Islands">
-    if state.drawn is some(drawn) { <Choice title="Yours" shape={drawn}/> }
-    for made in ReadyMade.all { <Choice title={made.title} shape={made.outline()}/> }
+  <div class="group">
+    <Studio/>
+    <div class="choices" role="group" aria-label="Islands">
+      if state.drawn is some(drawn) { <Choice title="Yours" shape={drawn}/> }
+      for made in ReadyMade.all { <Choice title={made.title} shape={made.outline()}/> }
+    </div>
+    <div class="choices lands" role="group" aria-label="Lands">
+      for land in Land.all {
+        <Choice title={land.title} shape={ready_made.lifted(land)}/>
+      }
+    </div>
   </div>
-  <div class="choices lands" role="group" aria-label="Lands">
-    for land in Land.all {
-      <Choice title={land.title} shape={ready_made.lifted(land)}/>
-    }
-  </div>
-  <Slider
-    label="Latitude"
-    limit={90}
-    degrees={@center.latitude}
-    text={wording.latitude(@center.latitude)}
-    on.slide={helm.move_to(Place { ..@center, latitude: value })}
-  />
-  <Slider
-    label="Longitude"
-    limit={180}
-    degrees={@center.longitude}
-    text={wording.longitude(@center.longitude)}
-    on.slide={helm.move_to(Place { ..@center, longitude: value })}
-  />
-  <Slider
-    label="Turn"
-    limit={180}
-    degrees={state.current.turn}
-    text={wording.turn(state.current.turn)}
-    on.slide={helm.turn_to(value)}
-  />
-  <div class="choices" role="group" aria-label="Sail to">
-    <span>"Sail to"</span>
-    for destination in Destination.all {
-      <button on.click={helm.sail_to(destination.from(@center))}>{destination.title}</button>
-    }
-    <button on.click={helm.sail_home()}>"Home"</button>
+  <div class="group">
+    <Slider
+      label="Latitude"
+      limit={90}
+      degrees={@center.latitude}
+      text={wording.latitude(@center.latitude)}
+      on.slide={helm.move_to(Place { ..@center, latitude: value })}
+    />
+    <Slider
+      label="Longitude"
+      limit={180}
+      degrees={@center.longitude}
+      text={wording.longitude(@center.longitude)}
+      on.slide={helm.move_to(Place { ..@center, longitude: value })}
+    />
+    <Slider
+      label="Turn"
+      limit={180}
+      degrees={state.current.turn}
+      text={wording.turn(state.current.turn)}
+      on.slide={helm.turn_to(value)}
+    />
+    <div class="choices voyages" role="group" aria-label="Sail to">
+      <span>"Sail to"</span>
+      for destination in Destination.all {
+        <button on.click={helm.sail_to(destination.from(@center))}>{destination.title}</button>
+      }
+      <button on.click={helm.sail_home()}>"Home"</button>
+    </div>
   </div>
   <Comparing/>
 }
 
 view Comparing() {
-  <div class="comparing">
+  <div class="group">
     <label>
       <span>"Compare with"</span>
       <select

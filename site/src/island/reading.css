@@ -1,5 +1,10 @@
 /* The height is fixed, so that a longer reading never resizes a map in the middle of a drag. */
-.reading { display: flex; align-items: center; gap: 0.8em; height: 4.3em }
+.reading { display: flex; align-items: center; gap: 0.8em; height: calc(4.3em + var(--share-line, 0em)) }
+
+/* A narrow reading wraps, and then has no line to spare for a share. */
+@container (max-width: 17.5rem) {
+  .has-share { --share-line: 1.3em }
+}
 
 svg { flex: none; width: 4.3em; height: 4.3em; padding: 0.3em; overflow: visible; border-radius: 0.35rem; background: var(--night) }
 .truth { fill: none; stroke: var(--paper); stroke-linejoin: round; vector-effect: non-scaling-stroke }
@@ -10,18 +15,23 @@ span { display: inline-block }
 .share { color: var(--gold); font-weight: 600 }
 .detail { color: var(--faded) }
 
-@container beside-map (min-width: 0) {
-  .reading { flex-direction: column; align-items: stretch; height: 19rem }
-  svg { width: 100%; height: 10rem; padding: 0.8em }
-  b { display: block; font-size: 2.8em }
+@media (max-width: 700px) {
+  .reading { align-items: start; gap: 0.5em; height: calc(4.6em + var(--share-line, 0em)) }
 }
 
-@media (max-width: 700px) {
-  .reading { align-items: start; gap: 0.5em; height: 4.6em }
+@container (max-width: 15rem) {
+  .reading { position: relative; align-items: start; height: calc(7em + var(--share-line, 0em)) }
+  svg { position: absolute; right: 0; height: 2.9em }
+  b { display: block; line-height: 1.75 }
+}
 
-  @container (max-width: 14rem) {
-    .reading { position: relative; height: 7em }
-    svg { position: absolute; right: 0; height: 2.9em }
-    b { display: block; line-height: 1.75 }
-  }
+/* From this width on, the line about angles doesn't wrap. */
+@container (12rem < width <= 15rem) {
+  .reading { height: calc(5.7em + var(--share-line, 0em)) }
+}
+
+@container beside-map (min-width: 0) {
+  .reading { flex-direction: column; align-items: stretch; height: 19rem }
+  svg { position: static; width: 100%; height: 10rem; padding: 0.8em }
+  b { display: block; font-size: 2.8em; line-height: 1 }
 }

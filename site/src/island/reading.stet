@@ -10,7 +10,7 @@ import ./yardstick { Yardstick }
 pub view Reading(survey: Survey) {
   live close = CloseUp(state.current, state.traced, survey.map)
 
-  <div class="reading">
+  <div class="reading" class.has-share={comparison.other is not none}>
     <svg viewBox={paths.view_box(@close.reach)} aria-hidden="true">
       <path class="island" d={@close.apparent.map(piece => paths.through(piece)).join("")}/>
       <path class="truth" d={@close.truth.map(coast => paths.through(coast + [coast[0]])).join("")}/>
