@@ -1,5 +1,6 @@
 import ./drawing/layers
 import ./island/controls
+import ./island/demonstration
 import ./island/experiment as island
 import ./island/island as islands { Island }
 import ./island/state
@@ -7,9 +8,10 @@ import ./island/studio
 import ./story/story { Story }
 import ./string/experiment as string
 
-// Only the islands' buttons and the drawing dialog can choose another island. These claims cover
-// any handler or task that's added later, but not a new function in island/state.stet.
-claim never uses state.choose except [controls.Choice, studio.Easel]
+// Only the islands' buttons, the drawing dialog and the story's button can choose another island.
+// These claims cover any handler or task that's added later, but not a new function in
+// island/state.stet.
+claim never uses state.choose except [controls.Choice, studio.Easel, demonstration.Demonstration]
 claim never uses Island.new except [state.choose, state.first_island]
 
 view Page() {

@@ -137,3 +137,33 @@ test "no kind of move changes the copy, the lands, or the share that's true" {
     if move == "Lay it on top" { expect position(tab) == "0°, 28° W" and turn(tab) == "−50°" }
   }
 }
+
+test "the story's button lifts Hrimland and sails it to Solmara, whatever she was doing" {
+  tab = lift("Star")
+  tab.type("Turn", "50")
+  for button in ["Leave a copy", "Home", "Lay Hrimland on Solmara"] { tab.click(button) }
+  expect position(tab) == "71° N, 51° E" and shares(tab)[1] == "Looks 95% of Solmara"
+  wait(3s)
+  expect position(tab) != "71° N, 51° E" and position(tab) != "0°, 51° E"
+  wait(3s)
+  expect_hrimland_on_solmara(tab)
+  expect turn(tab) == "0°" and tab.value("Compare with") == "solmara"
+}
+
+test "with less motion, the story's button arrives at once" {
+  tab = lift("Cat")
+  tab.set_reduced_motion(true)
+  tab.click(css(".story button"))
+  expect_hrimland_on_solmara(tab)
+}
+
+test "the story's button brings the large map into view, and takes the keys along" {
+  (width, height) = each((1366, 768), (390, 700), (820, 1180))
+  tab = lift("Cat")
+  tab.resize(width, height)
+  tab.press_in(css("#mercator button"), "enter")
+  wait(250ms)
+  box = tab.bounding_box(css("#island .large"))
+  expect box.y > -1.0 and box.y + box.height < F64(height) + 1.0
+  expect tab.is_focused(css("#island .large"))
+}

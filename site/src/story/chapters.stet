@@ -2,6 +2,7 @@
 import icons { Icon }
 import ../badge { Badge }
 import ../geometry/projection { Projection }
+import ../island/demonstration { Demonstration }
 import ../wording
 import ../world/scenery
 
@@ -30,6 +31,7 @@ pub view Chapter(map: Projection) {
         share={scenery.area_on(:hrimland, map) / scenery.area_on(:solmara, map)}
       />
     </div>
+    if map == :mercator { <p><Demonstration/></p> }
     if Projection.all.last() == map {
       <p class="cue"><Icon name={icons.arrow_down}/>"Now test all six yourself"</p>
     }

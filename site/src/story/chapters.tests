@@ -117,11 +117,12 @@ fn sentences(text: Str) -> List<Text> {
   text.split('.').list().map(part => "{part.trim()}").filter(part => not part.is_empty())
 }
 
-// All that a chapter says, but for its heading, its bars and its cue.
+// All that a chapter says, but for its heading, its bars, its button and its cue.
 fn prose(tab: BrowserTab, map: Projection) -> Text {
   var text = tab.texts(css("#{map.name}"))[0]
   for other in tab.texts(css("#{map.name} .eyebrow, #{map.name} .title, #{map.name} .bar"))
-      + ["Hrimland’s size, as a share of Solmara’s", "Now test all six yourself"] {
+      + ["Hrimland’s size, as a share of Solmara’s", "Now test all six yourself"]
+      + ["Lay Hrimland on Solmara"] {
     text = text.replace(other, "")
   }
 
