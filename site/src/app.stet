@@ -7,12 +7,17 @@ import ./island/state
 import ./island/studio
 import ./story/story { Story }
 import ./string/experiment as string
+import ./island/comparison
 
 // Only the islands' buttons, the drawing dialog and the story's button can choose another island.
 // These claims cover any handler or task that's added later, but not a new function in
 // island/state.stet.
 claim never uses state.choose except [controls.Choice, studio.Easel, demonstration.Demonstration]
 claim never uses Island.new except [state.choose, state.first_island]
+
+// Nothing else can leave a copy or take it away, so no move can.
+claim never uses comparison.leave_copy except [controls.Comparing]
+claim never uses comparison.pick except [controls.Comparing, demonstration.Demonstration]
 
 view Page() {
   <main class="dark">

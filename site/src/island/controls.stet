@@ -68,7 +68,9 @@ view Comparing() {
     <label>
       <span>"Compare with"</span>
       <select
-        value={if comparison.is_copy { "copy" } else { comparison.other?.land?.name else "nothing" }}
+        value={
+          if comparison.is_copy { "copy" } else { comparison.other?.land?.name else "nothing" }
+        }
         on.change={if value != "copy" { comparison.pick(Land.from_name(value)) }}
       >
         <option value="nothing">"Nothing"</option>
@@ -78,7 +80,9 @@ view Comparing() {
     </label>
     <div class="choices">
       <button on.click={comparison.leave_copy()}>"Leave a copy"</button>
-      <button disabled={comparison.other is none} on.click={helm.lay_on_top()}>"Lay it on top"</button>
+      <button disabled={comparison.other is none} on.click={helm.lay_on_top()}>
+        "Lay it on top"
+      </button>
     </div>
     <p class="truly" role="status">
       if comparison.other is some(other) {

@@ -50,7 +50,12 @@ pub view Experiment() {
                 size={bench.name_size(@large)}
               />
             }
-            <Shape traced={state.traced} center={state.current.center} other={comparison.traced} on={:flat(survey.map)}/>
+            <Shape
+              traced={state.traced}
+              center={state.current.center}
+              other={comparison.traced}
+              on={:flat(survey.map)}
+            />
           }
           view reading() { <Reading survey={survey}/> }
         </MapCard>

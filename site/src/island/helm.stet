@@ -15,6 +15,7 @@ var voyage: Voyage? = none
 
 pub fn move_to(place: Place) {
   claim identical(state.current.outline, old state.current.outline)
+  claim identical(comparison.other, old comparison.other)
 
   @voyage = none
   state.put_at(place)
@@ -22,6 +23,7 @@ pub fn move_to(place: Place) {
 
 pub fn turn_to(degrees: F64) {
   claim identical(state.current.outline, old state.current.outline)
+  claim identical(comparison.other, old comparison.other)
 
   @voyage = none
   state.turn_to(degrees)
@@ -29,6 +31,7 @@ pub fn turn_to(degrees: F64) {
 
 pub fn sail_to(goal: Place) {
   claim identical(state.current.outline, old state.current.outline)
+  claim identical(comparison.other, old comparison.other)
 
   if motion.is_reduced() {
     move_to(goal)
@@ -39,6 +42,7 @@ pub fn sail_to(goal: Place) {
 
 pub fn sail_home() {
   claim identical(state.current.outline, old state.current.outline)
+  claim identical(comparison.other, old comparison.other)
 
   sail_to(state.current.outline.origin else state.home)
   if edit @voyage is some(trip) { trip.turn_to_undo = state.current.turn } else { turn_to(0.0) }
@@ -46,6 +50,7 @@ pub fn sail_home() {
 
 pub fn lay_on_top() {
   claim identical(state.current.outline, old state.current.outline)
+  claim identical(comparison.other, old comparison.other)
 
   if comparison.other is some(other) { sail_to(other.center) }
 }
@@ -54,6 +59,7 @@ pub fn lay_on_top() {
 // island should go on to another's home.
 pub fn take_over() {
   claim identical(state.current.outline, old state.current.outline)
+  claim identical(comparison.other, old comparison.other)
 
   if state.current.outline.origin is not none { (@grip, @voyage) = (none, none) }
   if @voyage is some(trip) and trip.turn_to_undo is not none { sail_home() }
@@ -67,6 +73,7 @@ task sail {
 
 fn sail_on(seconds: F64) {
   claim identical(state.current.outline, old state.current.outline)
+  claim identical(comparison.other, old comparison.other)
 
   var trip = @voyage else return
   trip.elapsed += seconds
@@ -77,6 +84,7 @@ fn sail_on(seconds: F64) {
 
 pub fn follow(gesture: Gesture) {
   claim identical(state.current.outline, old state.current.outline)
+  claim identical(comparison.other, old comparison.other)
 
   match gesture {
     :press(aim) => (@grip, @voyage) = (grip_at(aim.place()), none)

@@ -22,6 +22,13 @@ pub fn Island.coasts(self) -> List<List<Vector>> {
   claim result.size == @outline.coasts.size
   claim every i in 0..result.size { result[i].size == @outline.coasts[i].size }
 
+  // The isles are carried by the same rotation as the mainland.
+  claim every i in 0..result.size {
+    every j in 0..result[i].size {
+      identical(result[i][j], @frame().to_world(@outline.coasts[i][j]))
+    }
+  }
+
   frame = @frame()
   @outline.coasts.map(coast => coast.map(corner => frame.to_world(corner)))
 }

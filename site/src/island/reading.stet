@@ -13,7 +13,10 @@ pub view Reading(survey: Survey) {
   <div class="reading" class.has-share={comparison.other is not none}>
     <svg viewBox={paths.view_box(@close.reach)} aria-hidden="true">
       <path class="island" d={@close.apparent.map(piece => paths.through(piece)).join("")}/>
-      <path class="truth" d={@close.truth.map(coast => paths.through(coast + [coast[0]])).join("")}/>
+      <path
+        class="truth"
+        d={@close.truth.map(coast => paths.through(coast + [coast[0]])).join("")}
+      />
     </svg>
     <div>
       <p class="apparent">

@@ -16,7 +16,9 @@ pub data Survey {
 // This is much finer than a drawing needs, since a thin island has a lot of coast for its area.
 const measuring_step = seam.degree / 3
 
-pub fn on_every_map(subject: Island) -> List<Survey> { of_coasts(subject.coasts(), subject.true_area()) }
+pub fn on_every_map(subject: Island) -> List<Survey> {
+  of_coasts(subject.coasts(), subject.true_area())
+}
 
 pub fn of_coasts(coasts: [List<Vector>], true_area: F64) -> List<Survey> {
   traced = coasts.map(corners => figure.shape(corners, step: measuring_step))

@@ -40,6 +40,13 @@ pub fn Yardstick.name(self) -> Str { @land?.title else "the copy" }
 
 pub fn Yardstick.true_share(self, subject: Island) -> F64 { subject.true_area() / @true_area }
 
+// No move changes an island's outline, so none changes its true share.
+pub proof fn true_share_goes_by_outline(other: Yardstick, here: Island, there: Island) {
+  require identical(here.outline, there.outline)
+
+  claim identical(other.true_share(here), other.true_share(there))
+}
+
 // The share by apparent areas, on the map that `seen` measured the island on. It's none if either
 // is endless there.
 pub fn Yardstick.apparent_share(self, subject: Island, seen: Survey) -> F64? {
