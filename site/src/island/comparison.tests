@@ -1,6 +1,6 @@
 import test_tabs { BrowserTab, css, wait }
 import ../geometry/projection { Projection }
-import ../pointing { drag_on, strokes }
+import ../pointing { drag_on, pad_of, spot, strokes }
 import ./controls { growths, ink, lift, position, turn }
 
 with test_tabs
@@ -166,4 +166,30 @@ test "the story's button brings the large map into view, and takes the keys alon
   box = tab.bounding_box(css("#island .large"))
   expect box.y > -1.0 and box.y + box.height < F64(height) + 1.0
   expect tab.is_focused(css("#island .large"))
+}
+
+test "the keys alone can lift, turn, compare and lay on top" {
+  tab = lift("Cat")
+  tab.set_reduced_motion(true)
+  tab.press_in("Solmara", "enter")
+  tab.press_in("Turn", "left")
+  tab.press_in("Compare with", "down")
+  for key in ["tab", "tab", "enter"] { tab.press(key) }
+  expect position(tab) == "71° N, 51° E" and turn(tab) == "−1°"
+  expect truly(tab) == "Truly 1,067% of Hrimland"
+}
+
+test "a finger can take a land by a spot that's under the other's outline" {
+  tab = lift("Cat")
+  tab.resize(390, 800)
+  for button in ["Square", "Leave a copy", "Solmara", "Lay it on top"] { tab.tap(button) }
+  wait(6s)
+
+  // The square's top side is at 10.7° north.
+  (pad, from, to) =
+    (pad_of("island", :mercator), spot(:mercator, -28, 11), spot(:mercator, -28, 51))
+  tab.finger_down(pad, from.0, from.1)
+  tab.finger_move(pad, to.0, to.1)
+  tab.finger_up()
+  expect position(tab) == "40° N, 28° W"
 }

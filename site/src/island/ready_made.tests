@@ -1,3 +1,4 @@
+import math
 import ../drawing/paths
 import ../geometry/figure
 import ../geometry/samples { AnyPlace, AnyTurn }
@@ -49,5 +50,23 @@ test "a land is inked inside its coasts all the way from pole to pole" {
   shape = lifted(each(Land.all))
   for latitude in -90..=90 by 3 {
     expect_ink_inside(Island(shape, Place(171.0, F64(latitude))))
+  }
+}
+
+// The pole then falls on the coast, in its knots, and just either side of it.
+test "a land takes the right amount of ink with any of its corners at a pole" {
+  set_time_limit(120s)
+  shape = lifted(each(Land.all))
+  var subject = Island(shape, Place(0.0, 0.0))
+  for corner in shape.coasts.flat_map(coast => coast) {
+    subject.turn_to(-corner.x.atan2(corner.y).to_degrees())
+    for miss in [-0.05, 0.0, 0.05] {
+      subject.move_to(Place(100.0, corner.z.asin().to_degrees() + miss))
+      inked = math.sum_of(subject.coasts(), coast => {
+        figure.shape(coast).area_on(:gall_peters) else panic("it's endless")
+      })
+
+      expect (inked / shape.area).is_near(1.0, 1e-3)
+    }
   }
 }
