@@ -7,7 +7,7 @@ A web page that shows what six map projections do to area, shape and shortest ro
 - **Lay one land on another.** Lift any of the six lands with its isles, turn it, and compare it with a land or with a copy that you've left behind. The panel gives its true share of the other, and each map the share that it seems to have. None of this outlasts a reload.
 - **Stretch a string** between two ports, or drag its pins anywhere. Each map shows it bending or breaking, and how much longer a ruler's straight line would be.
 
-The drawing board, the lists of ports and the sliders for the island and the pins all work from the keyboard. The story's globe stops when it has the focus, and the left and right arrows turn it.
+The drawing board, the buttons, the lists and the sliders for the island and the pins all work from the keyboard. The story's globe stops when it has the focus, and the left and right arrows turn it.
 
     stet run --watch    # serves the page, and needs Node 22.15 or later
     stet test           # runs the tests, some of them in Chromium
@@ -17,21 +17,26 @@ The drawing board, the lists of ports and the sliders for the island and the pin
 ## The rules that it keeps
 
 **Moving or turning an island never changes its true area or its number of corners, and never shifts an isle against its mainland.**
-- Proved: a drag, a cancel, a slider's move and each frame of a voyage leave the page's island with exactly the outline and the area that it had. Wherever it's put, it has as many corners as its outline. If it's put at a place on the map, that's where it is.
-- Checked by the compiler: only the islands' buttons and the drawing dialog can choose another.
+- Proved: a drag, a cancel, a slider's move, a turn and each frame of a voyage leave the page's island with exactly the outline and the area that it had. However it's put, each of its coasts has as many corners as in its outline, and one formula carries them all, isles and mainland alike. If it's put at a place on the map, that's where it is, with the turn that it had. Turning it leaves it at its place.
+- Checked by the compiler: only the islands' buttons, the drawing dialog and the story's button can choose another.
 - Where that stops: island/state.stet owns the island, so a function that's added to that small file could still replace it, if a handler or a task called it outside those moves. The proof relies on Stet's experimental model of a page's vars.
-- Only tested: that a drag or a voyage picks the right place, that the island's area was measured correctly, that the corners still enclose it there, and that the page prints and draws the same island through each kind of move.
+- Only tested: that a drag or a voyage picks the right place, that a turn is clockwise, that a lifted land lies on its original, that the island's area was measured correctly, that the formula keeps distances and the corners still enclose that area, and that the page prints and draws the same island through each kind of move.
 
 **The true share never changes as the island moves or turns, and a map that keeps areas prints exactly that share.**
+- Proved: the true share depends only on the island's outline and on what it's compared with, and no move changes either. The share for a map that's labeled as keeping areas is that very number, since it's used there in place of a measurement.
+- Only tested: that a share is the right figure, that measuring a land on those maps gives the same to one part in 10,000, the other maps' shares, and how the page prints them.
 
 **Moving the island never moves or changes the copy or the world's lands.**
+- Proved: a drag, a cancel, a slider's move, a turn and each frame of a voyage leave what's compared with exactly as it was.
+- Checked by the compiler: only the controls for comparing can leave a copy, and only they and the story's button can pick something else. That wouldn't cover a new function in island/comparison.stet.
+- Only tested: that the page goes on drawing the copy and the lands as they were. The lands come from a fixed seed, and no var holds them.
 
 **Shapes that cross the map's edge are split there, with no streak across the page.** The proofs are in longitude and latitude.
 - Proved of every piece: it stays between the map's two sides, and never steps more than 3° either way. A line goes on to each point that it's given the short way round, with no detour.
 - Proved of a split line: its pieces take exactly the steps of the whole line, in order, at the same places on the globe. It breaks only at the edge, and goes on from the same latitude on the other side.
 - Proved of a split shape: every step of its coast is in a piece, and apart from steps along the edge, none is added or drawn twice. Every filled piece ends where it began, so closing it draws nothing. A coast that circles a pole is closed along one meridian and the pole that it comes nearer to, and any other coast is left as it is.
-- Where that stops: the proofs start from the points that tracing a coast gives, and end at the pieces. The nearer pole is the right one only for a shape that's well within a hemisphere, as a test finds the lands and the whole drawing board to be.
-- Only tested: that tracing visits every corner by shortest routes, that the ink falls inside the coast, and all the drawing that comes after the split. For the story, tests look for long strides and misplaced ink in every land at each twentieth of a chapter, and for long strides in every path on the page's own picture at each quarter. Others see that an island's ink is within about 3% of its printed size from pole to pole, and that the string joins its pins.
+- Where that stops: the proofs start from the points that tracing a coast gives, and end at the pieces. The nearer pole is the right one only for a shape that's well within a hemisphere, as a test finds each coast of the lands and the whole drawing board to be.
+- Only tested: that tracing visits every corner by shortest routes, that the ink falls inside the coast, and all the drawing that comes after the split. For the story, tests look for long strides and misplaced ink in every land at each twentieth of a chapter, and for long strides in every path on the page's own picture at each quarter. Others see that a lifted land is inked inside its coasts at many places and turns, that an island's ink is within about 3% of its printed size from pole to pole, and that the string joins its pins.
 
 **A map is described as preserving area or angles only when its projection does.** None of this is proved.
 - Only tested: the labels come from one table. The tests measure each projection at every 5°, and require a label exactly when the measurements bear it out. A picture that's partway between two maps has no label.
@@ -52,6 +57,7 @@ Page tests also read the figures and the drawn paths back, and compare them with
 - Mercator is cut off at 85°. The part of an island that runs off it still counts, and an island over a pole is ×∞. Its close-up then stops about ten meters from the pole.
 - An island keeps its turn from north as it moves, and passes over land. So if it's pulled off a pole by its far side, it swings round. And a spot that's far to the east or west of its balance point can't reach a pole, so it follows the pointer as nearly as it can.
 - Lifting a land ends any drag or voyage, so that it lies on its original. Any other island takes the last one's place and carries on, and if that was on its way home, it makes for its own. The Turn slider ends a voyage, as the other sliders do.
+- A press on the sea calls the island over only if it's further out than every corner, isles included. A nearer one holds the island by that spot.
 - A land is "split" only when the edge cuts one of its coasts. If the edge passes between the mainland and an isle, the close-up still brings them together.
 - A share that rounds to 10.0% reads "10%". "The copy" is in the list only while there is one.
 - A drawn island needs 3 to 600 corners and 100,000 km², and its coast can't cross itself. Small loops, such as a hand's overshoot, are cut off as it's drawn, unless they'd take over a quarter of its corners or a twentieth of its land.
@@ -63,4 +69,4 @@ Page tests also read the figures and the drawn paths back, and compare them with
 
 In site/src, geometry/ has the sphere, the projections and the splitting (seam.stet). world/ has the continents, and drawing/ turns shapes into SVG. story/, island/ and string/ are the page's three parts, and the last two share the layout, the sliders and the dragging in bench/.
 
-It uses Stet's look, icons, widgets/dialog and extra/undo. It leaves out extra/zoomable and extra/gestures, since they pan and zoom a picture, and here a drag moves something on a map that has to stay whole. There's no table, as each figure is printed beside its own map.
+It uses Stet's look, icons, widgets/dialog and extra/undo. Its short lists and its sliders are the browser's own. It leaves out extra/zoomable and extra/gestures, since they pan and zoom a picture, and here a drag moves something on a map that has to stay whole. There's no table, as each figure is printed beside its own map.
