@@ -6,6 +6,7 @@ A web page that shows what six map projections do to area, shape and shortest ro
 - **Slide an island.** Draw one, or take the cat, and drag it on any map or on the globe. Each map shows how big it looks and how far its angles are bent. The last island that you launched is kept in your browser, and so is an unfinished sketch.
 - **Lay one land on another.** Lift any of the six lands with its isles, turn it, and compare it with a land or with a copy that you've left behind. The panel gives its true share of the other, and each map the share that it seems to have. None of this outlasts a reload.
 - **Stretch a string** between two ports, or drag its pins anywhere. Each map shows it bending or breaking, and how much longer a ruler's straight line would be.
+- **Choose the middle** of the string's six maps with a slider, or center them on the string. The readings, the rulers and dragging go by the maps as they're drawn, and printed longitudes stay the true ones. A reload brings back 0°.
 
 The drawing board, the buttons, the lists and the sliders for the island and the pins all work from the keyboard. The story's globe stops when it has the focus, and the left and right arrows turn it.
 
@@ -31,6 +32,10 @@ The drawing board, the buttons, the lists and the sliders for the island and the
 - Checked by the compiler: only the controls for comparing can leave a copy, and only they and the story's button can pick something else. That wouldn't cover a new function in island/comparison.stet.
 - Only tested: that the page goes on drawing the copy and the lands as they were. The lands come from a fixed seed, and no var holds them.
 
+**Changing the maps' middle never moves a pin on the globe or changes the string's length.**
+
+**With the middle back at 0°, every map and reading is just as it was.**
+
 **Shapes that cross the map's edge are split there, with no streak across the page.** The proofs are in longitude and latitude.
 - Proved of every piece: it stays between the map's two sides, and never steps more than 3° either way. A line goes on to each point that it's given the short way round, with no detour.
 - Proved of a split line: its pieces take exactly the steps of the whole line, in order, at the same places on the globe. It breaks only at the edge, and goes on from the same latitude on the other side.
@@ -50,6 +55,7 @@ Page tests also read the figures and the drawn paths back, and compare them with
 - A string over a pole keeps its true route.
 - No shape larger than these lands is wanted.
 - A coast's length has no limit.
+- The choices below about lifting, turning and comparing all stand, and "runs off the map" may hide "split".
 
 ## What was decided where the brief is silent
 
@@ -63,6 +69,8 @@ Page tests also read the figures and the drawn paths back, and compare them with
 - A drawn island needs 3 to 600 corners and 100,000 km², and its coast can't cross itself. Small loops, such as a hand's overshoot, are cut off as it's drawn, unless they'd take over a quarter of its corners or a twentieth of its land.
 - One drawn island is kept, and the dialog says when a launch will replace it. Tabs share it and the sketch.
 - The string goes as a bird flies, over land too, and its ends stay within 85° of the equator and just short of 180°. One that passes close to a pole really does run along the top or the bottom of some maps.
+- When the middle puts a pin exactly on the maps' edge, it's drawn on the side that its string is on, so the string doesn't break there.
+- "Center on the string" moves the maps at once. Between opposite places it goes by the string that's drawn, which sets off east.
 - A press picks up the pin that looks nearest. A port catches a pin that's dragged near it, but not one that's moved by a slider.
 
 ## The code
