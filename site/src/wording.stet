@@ -22,7 +22,7 @@ pub fn share(part: F64) -> Text {
 
 pub fn distance(km: F64) -> Text { "{to_nearest(km, 10)} km" }
 
-fn to_nearest(number: F64, step: Int) -> Text {
+pub fn to_nearest(number: F64, step: Int) -> Text {
   ((number / F64(step)).round().to_int_clamped() * step).with_commas()
 }
 

@@ -59,6 +59,6 @@ fn describe_ruler(ruler_km: F64, string_km: F64) -> Text {
   if string_km < 1.0 { return "Both pins are in the same place" }
   if ruler_km - string_km < 0.5 { return "The ruler’s way is just as short" }
   percent = (ruler_km / string_km - 1.0) * 100.0
-  extra = if percent < 1.0 { "under 1" } else { percent.to_fixed(0) }
+  extra = if percent < 1.0 { "under 1" } else { wording.to_nearest(percent, 1) }
   "The ruler’s way is {extra}% longer: {wording.distance(ruler_km)}"
 }

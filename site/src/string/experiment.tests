@@ -159,14 +159,26 @@ test "a pin can be taken out of port with the keys" {
 test "the sliders give the same string as a drag does, wherever that puts the pins" {
   set_time_limit(120s)
   (from, to) = each(((-90, 60), (89, 60)), ((-179, -85), (179, 85)), ((-74, 0), (12, 0)))
-  (dragged, tab) = (pins_at(from, to), open_page())
+  (dragged, tab) = (pins_at(from, to), pins_slid_to(from, to))
+  readings = css("#string dd, #string .reading")
+  expect tab.texts(readings) == dragged.texts(readings)
+  expect ends(tab) == ends(dragged) and loose_ends(tab) == loose_ends(dragged)
+}
+
+// A drag lands a few hundred meters out, but the sliders are exact.
+pub fn pins_slid_to(from: (Int, Int), to: (Int, Int)) -> BrowserTab {
+  tab = open_page()
   tab.press_in(css("#string summary"), "enter")
   for (end, (longitude, latitude)) in [("From", from), ("To", to)] {
     tab.type("{end}: longitude", "{longitude}")
     tab.type("{end}: latitude", "{latitude}")
   }
 
-  readings = css("#string dd, #string .reading")
-  expect tab.texts(readings) == dragged.texts(readings)
-  expect ends(tab) == ends(dragged) and loose_ends(tab) == loose_ends(dragged)
+  tab
+}
+
+test "a ruler's large percentage has a comma" {
+  tab = pins_slid_to((175, 0), (-175, 0))
+  expect tab.texts(css("#string .mercator .detail"))
+    == ["The ruler’s way is 3,400% longer: 38,920 km"]
 }
