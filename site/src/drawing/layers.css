@@ -24,6 +24,16 @@ text {
   dominant-baseline: middle;
 }
 
+/* This can be read over the island, and lets a press through to it. */
+text.haloed {
+  fill: var(--night);
+  stroke: #fff;
+  stroke-width: 0.3em;
+  stroke-linejoin: round;
+  paint-order: stroke;
+  pointer-events: none;
+}
+
 @media (max-width: 700px), (max-height: 520px) {
   text { transform: scale(1.35); transform-box: fill-box; transform-origin: center }
 }

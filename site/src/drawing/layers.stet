@@ -1,4 +1,5 @@
 // The layers that make up a map. Each is drawn inside an <svg>.
+import ../geometry/projection { Point }
 import ../geometry/sphere { Frame, Place }
 import ../world/lands { Land }
 import ../world/scenery { Scenery }
@@ -16,15 +17,21 @@ pub view World(world: Scenery, on: Surface) {
 }
 
 // `center` is the place that the world has been turned to, and `size` is in SVG units.
-pub view Names(on: Surface, center: Place, size: F64) {
+pub view Names(on: Surface, center: Place, size: F64, left_out: Land? = none) {
   for land in Land.all {
+    if land == left_out { continue }
     place = Frame.at(center).local_place(Place(land.longitude, land.latitude))
 
     // A name that's near the horizon would hang off the globe.
     if not on.shows(Place(place.longitude.abs() + 32.0, place.latitude)) { continue }
-    point = on.point(place)
-    <text x={paths.across(point)} y={paths.down(point)} font-size={size}>{land.title}</text>
+    <Name land={land} at={on.point(place)} size={size}/>
   }
+}
+
+pub view Name(land: Land, at: Point, size: F64, has_halo: Bool = false) {
+  <text class.haloed={has_halo} x={paths.across(at)} y={paths.down(at)} font-size={size}>
+    {land.title}
+  </text>
 }
 
 // Light and shadow, which make a globe look round.

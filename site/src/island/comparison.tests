@@ -193,3 +193,31 @@ test "a finger can take a land by a spot that's under the other's outline" {
   tab.finger_up()
   expect position(tab) == "40° N, 28° W"
 }
+
+test "the name of the land that's compared with is over the island, on whichever map is large" {
+  tab = lift("Solmara")
+  (names, on_top) = (css("#island text"), css("#island .large .compared ~ text.haloed"))
+  name = css("#island text", text: "Hrimland")
+  was_at = (tab.attribute(name, "x"), tab.attribute(name, "y"))
+  tab.type("Compare with", "Hrimland")
+  sail(tab, "Lay it on top")
+  expect tab.texts(on_top) == ["Hrimland"] and tab.count(names) == 6
+  expect (tab.attribute(name, "x"), tab.attribute(name, "y")) == was_at
+  tab.click(css("#island .polar button"))
+  expect tab.texts(on_top) == ["Hrimland"] and tab.count(names) == 6
+  tab.click("Leave a copy")
+  expect tab.texts(on_top) == [] and tab.count(names) == 6
+}
+
+test "a finger can take a land by a spot that's under the other's name" {
+  tab = lift("Solmara")
+  tab.resize(390, 800)
+  tab.type("Compare with", "Solmara")
+  (pad, from, to) = (pad_of("island", :mercator), spot(:mercator, 51, 17), spot(:mercator, 51, 57))
+  tab.finger_down(pad, from.0, from.1)
+  tab.finger_move(pad, to.0, to.1)
+  tab.finger_up()
+
+  // The spot was 0.4° east of Solmara's center, and that distance is 0.7° this far north.
+  expect position(tab) == "40° N, 50° E"
+}

@@ -48,6 +48,7 @@ pub view Experiment() {
                 on={:flat(@large)}
                 center={Place(0.0, 0.0)}
                 size={bench.name_size(@large)}
+                left_out={comparison.other?.land}
               />
             }
             <Shape
@@ -56,6 +57,10 @@ pub view Experiment() {
               other={comparison.traced}
               on={:flat(survey.map)}
             />
+            if @large == survey.map and comparison.other?.land is some(land) {
+              at = @large.point(Place(land.longitude, land.latitude))
+              <layers.Name land={land} at={at} size={bench.name_size(@large)} has_halo={true}/>
+            }
           }
           view reading() { <Reading survey={survey}/> }
         </MapCard>
