@@ -47,11 +47,11 @@ pub view Experiment() {
 }
 
 view Reading(map: Projection) {
-  live fate = state.current.fate_on(map)
+  live fate = state.current.fate_on(map, 0)
 
   <div class="reading">
     <p class="fate {@fate.name}">{@fate.label}</p>
-    <p class="detail">{describe_ruler(state.current.ruler_km(map), state.current.string_km())}</p>
+    <p class="detail">{describe_ruler(state.current.ruler_km(map, 0), state.current.string_km())}</p>
   </div>
 }
 

@@ -15,7 +15,7 @@ pub view Rigging(
   frame: Frame = Frame.at(Place(0.0, 0.0)),
   name_size: F64? = none,
 ) {
-  live ruler = figure.line(frame.all_to_local(state.current.ruler(ruled_on)))
+  live ruler = figure.line(frame.all_to_local(state.current.ruler(ruled_on, 0)))
   live string = figure.line(frame.all_to_local(state.current.string()))
   live harbors =
     Port.all.map(port => frame.local_place(port.place())).filter(place => on.shows(place))

@@ -19,19 +19,36 @@ pub fn Route.midpoint(self) -> Vector {
 
 pub fn Route.string(self) -> List<Vector> { [@from.vector(), @midpoint(), @to.vector()] }
 
+// The longitude that's in the middle of the maps, in whole degrees.
+pub type Middle = Int where -180 <= it <= 180
+
+// This many degrees is about ten meters, which is too little to see.
+const hair = 0.0001
+
+// The turn of the globe that brings `middle` to the middle of the maps. A pin that's on their edge
+// would be on both sides at once, so then it turns a hair further, to put the pin beside its
+// string.
+pub fn Route.map_frame(self, middle: Middle) -> Frame {
+  exact = Frame.at(Place(F64(middle), 0.0))
+  is_on_edge = [@from, @to].any(pin => exact.local_place(pin).longitude.abs() > 180.0 - hair / 2.0)
+  if not is_on_edge { return exact }
+  Frame.at(Place(F64(middle) + hair.copysign(exact.to_local(@midpoint()).x), 0.0))
+}
+
 const ruler_steps = 200
 
 // The ground that's under a straight line on the map.
-pub fn Route.ruler(self, map: Projection) -> List<Vector> {
-  (start, end) = (map.point(@from), map.point(@to))
+pub fn Route.ruler(self, map: Projection, middle: Middle) -> List<Vector> {
+  frame = @map_frame(middle)
+  (start, end) = (map.point(frame.local_place(@from)), map.point(frame.local_place(@to)))
   List.filled_by(
     ruler_steps + 1,
-    i => map.place(start.mix(end, F64(i) / F64(ruler_steps))).vector(),
+    i => frame.to_world(map.place(start.mix(end, F64(i) / F64(ruler_steps))).vector()),
   )
 }
 
-pub fn Route.ruler_km(self, map: Projection) -> F64 {
-  stops = @ruler(map)
+pub fn Route.ruler_km(self, map: Projection, middle: Middle) -> F64 {
+  stops = @ruler(map, middle)
   var length = 0.0
   for i in 1..stops.size { length += sphere.angle_between(stops[i - 1], stops[i]) }
   length * sphere.radius_km
@@ -48,9 +65,9 @@ pub table Fate | label: Str {
 // A line looks straight if it bows by less than this share of its length.
 const slightest_bow = 0.005
 
-pub fn Route.fate_on(self, map: Projection) -> Fate {
+pub fn Route.fate_on(self, map: Projection, middle: Middle) -> Fate {
   if @string_km() < 1.0 { return :straight }
-  traced = figure.line(@string())
+  traced = figure.line(@map_frame(middle).all_to_local(@string()))
   if traced.is_split_on(map) { return :breaks }
   if traced.runs_off(map) { return :runs_off }
   if bow(traced, map) < slightest_bow { :straight } else { :bends }

@@ -4,15 +4,15 @@ import ../pointing { longest_jump, read_path }
 import ../world/lands
 import ./ports { Port }
 
-fn fates(from: Place, to: Place) -> List<Fate> {
-  Projection.all.map(map => Route { from, to }.fate_on(map))
+fn fates(from: Place, to: Place, middle: Middle = 0) -> List<Fate> {
+  Projection.all.map(map => Route { from, to }.fate_on(map, middle))
 }
 
 test "halfway round the 60th parallel is half as long again as the string over the pole" {
   route = Route { from: Place(-90.0, 60.0), to: Place(90.0, 60.0) }
   expect route.string_km().is_near(6671.7, 0.1)
-  expect route.ruler_km(:mercator).is_near(10_007.5, 0.5)
-  expect route.ruler_km(:polar).is_near(6671.7, 0.1)
+  expect route.ruler_km(:mercator, 0).is_near(10_007.5, 0.5)
+  expect route.ruler_km(:polar, 0).is_near(6671.7, 0.1)
   expect fates(route.from, route.to) == [:bends, :runs_off, :bends, :bends, :bends, :straight]
 }
 
@@ -31,9 +31,9 @@ test "a string over the edge breaks on all but the polar map" {
     == [:breaks, :breaks, :breaks, :breaks, :breaks, :bends]
 }
 
-test "no ruler beats the string" (from: AnyPlace, to: AnyPlace, map: Projection) {
+test "no ruler beats the string" (from: AnyPlace, to: AnyPlace, map: Projection, middle: Middle) {
   route = Route { from: from.place(), to: to.place() }
-  expect route.ruler_km(map) >= route.string_km() - 0.1
+  expect route.ruler_km(map, middle) >= route.string_km() - 0.1
 }
 
 test "a string to the same place, or to the opposite one, still has a middle" (from: AnyPlace) {
@@ -52,12 +52,15 @@ test "every port is on a coast" (port: Port) {
   expect corners.any(corner => Place.under(corner).km_to(port.place()) < 1.0)
 }
 
-fn expect_drawn_between_pins(route: Route, stops: [Vector], map: Projection) {
-  drawn = read_path(paths.line(figure.line(stops), :flat(map)))
+fn expect_drawn_between_pins(route: Route, stops: [Vector], map: Projection, middle: Middle) {
+  frame = route.map_frame(middle)
+  drawn = read_path(paths.line(figure.line(frame.all_to_local(stops)), :flat(map)))
   for stroke in drawn { expect longest_jump(stroke) < 0.5 }
   points = drawn.flat_map(stroke => stroke)
   for ((x, y), pin) in [(points[0], route.from), (points[points.size - 1], route.to)] {
-    expect (x - map.point(pin).x).hypot(y - map.point(pin).y) < 0.001
+    shown = frame.local_place(pin)
+    expect Place(shown.longitude + F64(middle), shown.latitude).km_to(pin) < 0.02
+    expect (x - map.point(shown).x).hypot(y - map.point(shown).y) < 0.001
   }
 }
 
@@ -65,9 +68,48 @@ test "wherever the pins are dropped, the string and the ruler go from one to the
   from: AnyPlace,
   to: AnyPlace,
   map: Projection,
+  anywhere: Middle,
 ) {
   set_time_limit(120s)
   route = Route { from: ports.moor(from.place()), to: ports.moor(to.place()) }
-  expect_drawn_between_pins(route, route.string(), map)
-  expect_drawn_between_pins(route, route.ruler(map), map)
+  for middle in [0, anywhere, opposite(from.longitude), opposite(to.longitude)] {
+    expect_drawn_between_pins(route, route.string(), map, middle)
+    expect_drawn_between_pins(route, route.ruler(map, middle), map, middle)
+  }
+}
+
+// The middle that puts this longitude on the edge.
+fn opposite(longitude: Middle) -> Middle {
+  longitude + if longitude > 0 { -180 } else { 180 }
+}
+
+test "a string between ports breaks just when the edge is between them, and not on one" {
+  set_time_limit(120s)
+  route = Route { from: each(Port.all).place(), to: Port.lantern_quay.place() }
+  for middle in -180..=180 {
+    from = sphere.wrap_degrees(route.from.longitude - F64(middle))
+    to = sphere.wrap_degrees(route.to.longitude - F64(middle))
+    is_cut = (to - from).abs() > 180.0 and from.abs() < 180.0 and to.abs() < 180.0
+    expect (middle, route.fate_on(:plate_carree, middle) == :breaks) == (middle, is_cut)
+  }
+}
+
+test "a string that lies along the edge is whole, and so is its ruler" (longitude: Middle) {
+  route = Route { from: Place(F64(longitude), 50.0), to: Place(F64(longitude), -30.0) }
+  expect fates(route.from, route.to, middle: opposite(longitude))
+    == [:straight, :straight, :straight, :bends, :bends, :straight]
+  expect route.ruler_km(:mercator, opposite(longitude)).is_near(8895.6, 0.1)
+}
+
+test "moving the middle east is like moving both pins west" (
+  from: AnyPlace,
+  to: AnyPlace,
+  map: Projection,
+  middle: Middle,
+) {
+  route = Route { from: ports.moor(from.place()), to: ports.moor(to.place()) }
+  [start, end] = [route.from, route.to].map(
+    pin => Place(sphere.wrap_degrees(pin.longitude - F64(middle)), pin.latitude)
+  ) else panic("there are two pins")
+  expect route.ruler_km(map, middle).is_near(Route { from: start, to: end }.ruler_km(map, 0), 0.1)
 }
