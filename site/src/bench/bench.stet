@@ -5,7 +5,7 @@ import ../badge { Badge }
 import ../drawing/layers
 import ../drawing/paths
 import ../geometry/projection { Projection }
-import ../world/scenery
+import ../world/scenery { Scenery }
 import ./pad { Gesture, Pad }
 
 pub view Bench(
@@ -27,6 +27,7 @@ pub view Bench(
 // `large` is the one map that's drawn large.
 pub view MapCard(
   map: Projection,
+  world: Scenery,
   edit large: Projection,
   on.gesture: Gesture,
   overlay: view(),
@@ -63,7 +64,7 @@ pub view MapCard(
     </header>
     <div class="picture">
       <Pad ground={:map(map)} aria-label="{map.title} map" on.gesture={on.gesture(value)}>
-        <layers.World world={scenery.fixed} on={:flat(map)}/>
+        <layers.World world={world} on={:flat(map)}/>
         overlay()
       </Pad>
     </div>

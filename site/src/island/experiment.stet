@@ -8,6 +8,7 @@ import ../drawing/surface { Surface }
 import ../geometry/figure { Figure }
 import ../geometry/projection { Projection }
 import ../geometry/sphere { Place }
+import ../world/scenery
 import ./comparison
 import ./controls { Controls }
 import ./helm
@@ -41,7 +42,12 @@ pub view Experiment() {
     view controls() { <Controls/> }
     view maps() {
       for survey in state.surveys {
-        <MapCard map={survey.map} large={edit @large} on.gesture={helm.follow(value)}>
+        <MapCard
+          map={survey.map}
+          world={scenery.fixed}
+          large={edit @large}
+          on.gesture={helm.follow(value)}
+        >
           view overlay() {
             if @large == survey.map {
               <layers.Names

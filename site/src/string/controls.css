@@ -6,3 +6,5 @@ select { width: 100%; background-color: var(--panel); color: var(--paper); font-
 
 details { --label-width: 6.2rem; margin: 0; padding: 0; border: 0; background: none }
 summary { padding: 0; color: var(--faded); font-size: 0.8rem; font-weight: 400 }
+
+.middle { --label-width: 5.6rem; display: grid; grid-template-columns: minmax(0, 1fr); gap: 0.3rem; white-space: nowrap }

@@ -38,6 +38,19 @@ pub view Controls() {
       </button>
     }
   </div>
+  <MiddleControls/>
+}
+
+view MiddleControls() {
+  <div class="middle">
+    <Slider
+      label="Map's middle"
+      limit={180}
+      degrees={F64(state.middle)}
+      text={wording.longitude(F64(state.middle))}
+      on.slide={state.set_middle(value.to_int() else panic("a slider gives whole degrees"))}
+    />
+  </div>
 }
 
 view PortPicker(label: Str, end: End, place: Place) {

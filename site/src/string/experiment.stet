@@ -5,12 +5,14 @@ import ../drawing/surface
 import ../geometry/projection { Projection }
 import ../geometry/sphere { Place }
 import ../wording
+import ../world/scenery
 import ./controls { Controls }
 import ./rigging { Rigging }
 import ./state
 
 pub view Experiment() {
   var large = Projection.mercator
+  live world = scenery.centered_on(Place(F64(state.middle), 0.0))
 
   <Bench id="string" title="Stretch a string">
     view intro() {
@@ -31,11 +33,17 @@ pub view Experiment() {
     view controls() { <Controls/> }
     view maps() {
       for map in Projection.all {
-        <MapCard map={map} large={edit @large} on.gesture={state.follow(value)}>
+        <MapCard
+          map={map}
+          world={@world}
+          large={edit @large}
+          on.gesture={state.follow(value, counted_from: state.middle)}
+        >
           view overlay() {
             <Rigging
               on={:flat(map)}
               ruled_on={map}
+              frame={state.current.map_frame(state.middle)}
               name_size={if @large == map { bench.name_size(map) } else { none }}
             />
           }
@@ -47,11 +55,12 @@ pub view Experiment() {
 }
 
 view Reading(map: Projection) {
-  live fate = state.current.fate_on(map, 0)
+  live fate = state.current.fate_on(map, state.middle)
+  live ruler_km = state.current.ruler_km(map, state.middle)
 
   <div class="reading">
     <p class="fate {@fate.name}">{@fate.label}</p>
-    <p class="detail">{describe_ruler(state.current.ruler_km(map, 0), state.current.string_km())}</p>
+    <p class="detail">{describe_ruler(@ruler_km, state.current.string_km())}</p>
   </div>
 }
 

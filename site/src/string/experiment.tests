@@ -3,9 +3,9 @@ import ../pointing { drag_on, longest_jump, open_page, pad_of, point_to, spot, s
 
 with test_tabs
 
-fn length(tab: BrowserTab) -> Text { tab.texts(css("#string .facts dd"))[0] }
+pub fn length(tab: BrowserTab) -> Text { tab.texts(css("#string .facts dd"))[0] }
 
-fn ends(tab: BrowserTab) -> Text { "{tab.value("From")} to {tab.value("To")}" }
+pub fn ends(tab: BrowserTab) -> Text { "{tab.value("From")} to {tab.value("To")}" }
 
 // The distances here come from the haversine formula, and from the one for a rhumb line.
 test "the first string bends far to the north, and is shorter than the ruler's way" {
@@ -90,7 +90,7 @@ test "the globe shows the ruler of whichever map is large" {
 }
 
 // How near the ruler comes to the middle of the globe, which is also the middle of the string.
-fn ruler_bow(tab: BrowserTab) -> F64 {
+pub fn ruler_bow(tab: BrowserTab) -> F64 {
   strokes(tab, "#string .globe .ruler")[0].map(((x, y)) => x.hypot(y)).min() else panic("no ruler")
 }
 
@@ -101,7 +101,7 @@ fn pins_at(from: (Int, Int), to: (Int, Int)) -> BrowserTab {
   tab
 }
 
-fn loose_ends(tab: BrowserTab) -> List<Text> { tab.texts(css("option[value=elsewhere]")) }
+pub fn loose_ends(tab: BrowserTab) -> List<Text> { tab.texts(css("option[value=elsewhere]")) }
 
 // How many of a map's SVG units there are in a pixel.
 fn pixel_on(tab: BrowserTab, map: Projection) -> F64 {

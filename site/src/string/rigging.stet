@@ -4,7 +4,7 @@ import ../drawing/paths
 import ../drawing/surface { Surface }
 import ../geometry/figure
 import ../geometry/projection { Point, Projection }
-import ../geometry/sphere { Frame, Place }
+import ../geometry/sphere { Frame }
 import ./ports { Port }
 import ./state
 
@@ -12,10 +12,10 @@ import ./state
 pub view Rigging(
   on: Surface,
   ruled_on: Projection,
-  frame: Frame = Frame.at(Place(0.0, 0.0)),
+  frame: Frame,
   name_size: F64? = none,
 ) {
-  live ruler = figure.line(frame.all_to_local(state.current.ruler(ruled_on, 0)))
+  live ruler = figure.line(frame.all_to_local(state.current.ruler(ruled_on, state.middle)))
   live string = figure.line(frame.all_to_local(state.current.string()))
   live harbors =
     Port.all.map(port => frame.local_place(port.place())).filter(place => on.shows(place))

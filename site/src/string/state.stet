@@ -1,8 +1,8 @@
-// The string, and the ways that its ends are moved.
+// The string, the ways that its ends are moved, and the middle of its maps.
 import ../bench/pad { Aim, Gesture }
 import ../geometry/sphere { Place }
 import ./ports { Port }
-import ./route { Route }
+import ./route { Middle, Route }
 
 // Pairs of ports that each show something different.
 pub table Example | title: Str          | from: Port    | to: Port {
@@ -21,9 +21,12 @@ type Grip { end: End, before: Route }
 
 pub var current = Example.top.route()
 pub var shows_ruler = true
+pub var middle: Middle = 0
 var grip: Grip? = none
 
 pub fn show_ruler(is_shown: Bool) { @shows_ruler = is_shown }
+
+pub fn set_middle(longitude: Middle) { @middle = longitude }
 
 pub fn show(example: Example) { @current = example.route() }
 
@@ -34,23 +37,26 @@ pub fn tie(end: End, place: Place) {
   }
 }
 
-pub fn follow(gesture: Gesture) {
+// A map counts a gesture's longitudes from its middle, and the globe gives true ones.
+pub fn follow(gesture: Gesture, counted_from: Middle = 0) {
   match gesture {
-    :press(aim) => @grip = Grip { end: nearer_end(aim), before: @current }
-    :drag(place) => carry_to(place)
+    :press(aim) => @grip = Grip { end: nearer_end(aim, counted_from), before: @current }
+    :drag(place) => carry_to(place, counted_from)
     :release(place) => {
-      carry_to(place)
+      carry_to(place, counted_from)
       @grip = none
     }
     :cancel => if @grip.take() is some(held) { @current = held.before }
   }
 }
 
-fn nearer_end(aim: Aim) -> End {
-  if aim.distance_to(@current.from) < aim.distance_to(@current.to) { :from } else { :to }
+fn nearer_end(aim: Aim, counted_from: Middle) -> End {
+  frame = @current.map_frame(counted_from)
+  (from, to) = (frame.local_place(@current.from), frame.local_place(@current.to))
+  if aim.distance_to(from) < aim.distance_to(to) { :from } else { :to }
 }
 
-fn carry_to(place: Place) {
+fn carry_to(place: Place, counted_from: Middle) {
   end = @grip?.end else return
-  tie(end, ports.moor(place))
+  tie(end, ports.moor(Place(place.longitude + F64(counted_from), place.latitude)))
 }

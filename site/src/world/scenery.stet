@@ -13,7 +13,7 @@ live coasts = Land.all.map(lands.coasts_of)
 live grid =
   List.filled_by(12, i => meridian(F64(i) * 30.0)) + [-60.0, -30.0, 30.0, 60.0].map(parallel)
 
-// The flat maps never turn, so they share one tracing.
+// The island's maps never turn, so they share one tracing.
 pub live fixed = centered_on(Place(0.0, 0.0))
 
 // The world after it has been turned to bring `center` to 0°, 0°.

@@ -1,0 +1,124 @@
+// Choosing the middle of the maps. A spot on a map is given in degrees from its center.
+import test_tabs { BrowserTab, css, wait }
+import ../geometry/projection { Projection }
+import ../pointing { drag_on, open_page, pad_of, spot, strokes }
+import ./experiment { ends, length, loose_ends }
+
+with test_tabs
+
+fn slide_middle(tab: BrowserTab, longitude: Int) { tab.type("Map's middle", "{longitude}") }
+
+fn middle(tab: BrowserTab) -> Text { tab.texts(css(".middle .position"))[0] }
+
+fn rulers(tab: BrowserTab) -> Text {
+  tab.texts(css("#string .detail")).map(text => "{text.cut(':').1 else " -"}").join("").trim()
+}
+
+// With less motion, the globe has turned to the string after one frame.
+fn across_the_edge() -> BrowserTab {
+  tab = open_page()
+  tab.set_reduced_motion(true)
+  tab.click("Across the edge")
+  wait(100ms)
+  tab
+}
+
+fn pin_on(tab: BrowserTab, picture: Str, end: End) -> (F64, F64) {
+  strokes(tab, "#string .{picture} .pad > g:nth-of-type({Int(end) + 1}) .pin")[0][0]
+}
+
+// The words of an experiment, and these paths on each of its pictures.
+fn shown_in(tab: BrowserTab, bench: Str, parts: [Str]) -> List<Text> {
+  var shown = tab.texts(css("#{bench}"))
+  for picture in Projection.all.map(map => map.name) + ["globe"] {
+    for part in parts {
+      path = tab.attribute(css("#{bench} .{picture} .pad {part}"), "d")
+      shown.push(path else panic("it isn't a path"))
+    }
+  }
+
+  shown
+}
+
+test "the rulers go by the middle, and the string keeps its length and its ports" {
+  tab = across_the_edge()
+  expect middle(tab) == "0°" and length(tab) == "8,870 km"
+  on_globe = End.all.map(end => pin_on(tab, "globe", end))
+  slide_middle(tab, 160)
+  expect middle(tab) == "160° E"
+  expect rulers(tab) == "9,360 km 9,330 km 9,390 km 9,340 km 9,310 km 9,040 km"
+  expect length(tab) == "8,870 km" and ends(tab) == "lantern_quay to sunset_sound"
+  expect End.all.map(end => pin_on(tab, "globe", end)) == on_globe
+}
+
+test "on every map, the land, the ports, the string and the ruler move with the pins" {
+  tab = across_the_edge()
+  slide_middle(tab, 160)
+  for map in Projection.all {
+    (x, y) = spot(map, -34, 42)
+    pin = pin_on(tab, map.name, :from)
+    expect pin == (x / 10_000.0, -y / 10_000.0)
+    for part in [".ombria + .coast", ".ports", ".string", ".ruler"] {
+      expect strokes(tab, "#string .{map.name} {part}").any(stroke => stroke.has(pin))
+    }
+  }
+}
+
+test "back at 0°, every map and reading is as it was" {
+  tab = across_the_edge()
+  parts = [".norvane", ".grid:not(.equator)", ".ports", ".ruler", ".string", "g + g .pin"]
+  before = shown_in(tab, "string", parts)
+  for longitude in [160, -54, 180, -180] { slide_middle(tab, longitude) }
+  expect shown_in(tab, "string", parts) != before
+  slide_middle(tab, 0)
+  expect shown_in(tab, "string", parts) == before
+  expect tab.has_text(css("#string .mercator .detail"), "23,880 km")
+}
+
+test "a pin that's dragged to a map's center is on the middle meridian" {
+  tab = across_the_edge()
+  slide_middle(tab, 160)
+  drag_on(tab, "string", :mollweide, (66, 26), (0, 0))
+  expect ends(tab) == "lantern_quay to elsewhere" and loose_ends(tab) == ["0°, 160° E"]
+  expect length(tab) == "5,780 km" and middle(tab) == "160° E"
+  expect pin_on(tab, "polar", :to) == (0.0, -1.5708)
+}
+
+test "on every map, a port catches a pin where that port is now drawn" {
+  tab = across_the_edge()
+  slide_middle(tab, 160)
+  for map in Projection.all {
+    tab.click("Across the edge")
+    drag_on(tab, "string", map, (-34, 42), (125, 1))
+    expect ends(tab) == "port_noon to sunset_sound"
+  }
+}
+
+test "a pin on the edge is beside its string, and is picked up there" {
+  (longitude, end, side, latitude) = each((-54, End.from, -180, 42), (46, End.to, 180, 26))
+  tab = across_the_edge()
+  slide_middle(tab, longitude)
+  expect tab.texts(css(".fate")) == List<Text>.filled(6, "Bends")
+  (pad, (x, y)) = (pad_of("string", :mercator), spot(:mercator, side, latitude))
+  expect pin_on(tab, "mercator", end).0 == x / 10_000.0
+  tab.finger_down(pad, x, y)
+  tab.finger_move(pad, 0.0, 0.0)
+  expect tab.value(if end == :from { "From" } else { "To" }) == "elsewhere"
+}
+
+test "the middle makes no difference to a drag on the globe" {
+  tab = across_the_edge()
+  slide_middle(tab, each(0, 70))
+  tab.click(css("#string .globe .pad"))
+  expect loose_ends(tab) == ["46° N, 178° W"]
+}
+
+test "the story and the island's maps take no notice of the middle, and a reload forgets it" {
+  tab = across_the_edge()
+  parts = [".norvane", ".grid:not(.equator)", ".island"]
+  before = (strokes(tab, "#stage .norvane"), shown_in(tab, "island", parts))
+  slide_middle(tab, 160)
+  expect (strokes(tab, "#stage .norvane"), shown_in(tab, "island", parts)) == before
+  tab.reload()
+  expect middle(tab) == "0°" and tab.value("Map's middle") == "0"
+}
