@@ -50,6 +50,9 @@ view MiddleControls() {
       text={wording.longitude(F64(state.middle))}
       on.slide={state.set_middle(value.to_int() else panic("a slider gives whole degrees"))}
     />
+    <div class="choices">
+      <button on.click={state.center_on_string()}>"Center on the string"</button>
+    </div>
   </div>
 }
 

@@ -2,7 +2,7 @@
 import test_tabs { BrowserTab, css, wait }
 import ../geometry/projection { Projection }
 import ../pointing { drag_on, open_page, pad_of, spot, strokes }
-import ./experiment { ends, length, loose_ends }
+import ./experiment { ends, length, loose_ends, pins_slid_to, ruler_bow }
 
 with test_tabs
 
@@ -121,4 +121,75 @@ test "the story and the island's maps take no notice of the middle, and a reload
   expect (strokes(tab, "#stage .norvane"), shown_in(tab, "island", parts)) == before
   tab.reload()
   expect middle(tab) == "0°" and tab.value("Map's middle") == "0"
+}
+
+test "centering on a string across the edge makes it whole, and brings the ruler close to it" {
+  tab = across_the_edge()
+  expect tab.has_text(css("#string .mercator .detail"), "23,880 km") and ruler_bow(tab) > 0.6
+  tab.click("Center on the string")
+  expect middle(tab) == "178° W" and tab.value("Map's middle") == "-178"
+  expect length(tab) == "8,870 km" and ends(tab) == "lantern_quay to sunset_sound"
+  expect tab.texts(css(".fate")) == List<Text>.filled(6, "Bends")
+  expect tab.texts(css("#string .mercator .detail")) == ["The ruler’s way is 5% longer: 9,330 km"]
+  expect tab.has_text(css("#string .winkel_tripel .detail"), ": 9,300 km")
+
+  // The rhumb line between these ports passes 12.6° from the string's halfway point.
+  expect ruler_bow(tab).is_near(0.218, 0.001)
+}
+
+test "a meridian that bends at the side of a map is straight in its middle" {
+  tab = pins_slid_to((165, 50), (165, -30))
+  expect length(tab) == "8,900 km" and rulers(tab) == "- - - 10,520 km 10,160 km -"
+  expect tab.texts(css(".mollweide .fate, .winkel_tripel .fate")) == ["Bends", "Bends"]
+  tab.click("Center on the string")
+  expect middle(tab) == "165° E"
+  expect tab.texts(css("#string .reading"))
+    == List<Text>.filled(6, "Looks straight The ruler’s way is just as short")
+}
+
+test "centering on a string that's halfway at a pole leaves the middle alone" {
+  (from, to) = each(((-90, 60), (90, 60)), ((0, -40), (180, -40)))
+  tab = pins_slid_to(from, to)
+  slide_middle(tab, 25)
+  tab.click("Center on the string")
+  expect middle(tab) == "25° E"
+}
+
+test "no way of moving a pin moves the middle" {
+  tab = pins_slid_to((165, 50), (165, -30))
+  tab.click("Center on the string")
+  tab.click("Along the equator")
+  tab.type("From", "Frostwick")
+  tab.type("To: longitude", "100")
+  drag_on(tab, "string", :mercator, (-65, 0), (30, -10))
+  expect ends(tab) == "frostwick to elsewhere" and loose_ends(tab) == ["10° S, 165° W"]
+  expect middle(tab) == "165° E"
+}
+
+test "the keys alone can slide the middle and center it" {
+  tab = across_the_edge()
+  for (key, longitude) in [
+    ("left", "1° W"), ("end", "180°"), ("home", "180°"), ("right", "179° W"),
+  ] {
+    tab.press_in("Map's middle", key)
+    expect middle(tab) == longitude and tab.attribute("Map's middle", "aria-valuetext") == longitude
+  }
+
+  for key in ["tab", "enter"] { tab.press(key) }
+  expect middle(tab) == "178° W"
+}
+
+test "a finger can slide the middle and center it" {
+  tab = across_the_edge()
+  tab.resize(390, 800)
+  box = tab.bounding_box("Map's middle")
+  tab.finger_down("Map's middle", box.width / 2.0, box.height / 2.0)
+  for share in [0.75, 1.0] {
+    tab.finger_move("Map's middle", box.width * share, box.height / 2.0)
+  }
+
+  tab.finger_up()
+  expect middle(tab) == "180°"
+  tab.tap("Center on the string")
+  expect middle(tab) == "178° W"
 }

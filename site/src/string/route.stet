@@ -22,6 +22,13 @@ pub fn Route.string(self) -> List<Vector> { [@from.vector(), @midpoint(), @to.ve
 // The longitude that's in the middle of the maps, in whole degrees.
 pub type Middle = Int where -180 <= it <= 180
 
+// The longitude of the string's halfway point, or none if that's within 1 km of a pole.
+pub fn Route.halfway_longitude(self) -> Middle? {
+  halfway = Place.under(@midpoint())
+  if halfway.km_to(Place(0.0, 90.0.copysign(halfway.latitude))) <= 1.0 { return none }
+  halfway.longitude.round().to_int() else panic("a place has a longitude")
+}
+
 // This many degrees is about ten meters, which is too little to see.
 const hair = 0.0001
 

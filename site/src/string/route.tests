@@ -113,3 +113,16 @@ test "moving the middle east is like moving both pins west" (
   ) else panic("there are two pins")
   expect route.ruler_km(map, middle).is_near(Route { from: start, to: end }.ruler_km(map, 0), 0.1)
 }
+
+test "the halfway longitude is the string's own, to the nearest degree" {
+  expect Route { from: Place(126.0, 42.0), to: Place(-134.0, 26.0) }.halfway_longitude() == -178
+  expect Route { from: Place(-66.0, 44.0), to: Place(80.0, 32.0) }.halfway_longitude() == 22
+  expect Route { from: Place(0.0, 0.0), to: Place(-11.4, 0.0) }.halfway_longitude() == -6
+}
+
+test "a string that passes 970 m from a pole has no halfway longitude, but one at 1,070 m has" {
+  latitude = each(85.0, -85.0)
+  from = Place(-40.0, latitude)
+  expect Route { from, to: Place(139.8, latitude) }.halfway_longitude() is none
+  expect Route { from, to: Place(139.78, latitude) }.halfway_longitude() == 50
+}

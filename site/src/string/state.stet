@@ -28,6 +28,10 @@ pub fn show_ruler(is_shown: Bool) { @shows_ruler = is_shown }
 
 pub fn set_middle(longitude: Middle) { @middle = longitude }
 
+pub fn center_on_string() {
+  if @current.halfway_longitude() is some(longitude) { set_middle(longitude) }
+}
+
 pub fn show(example: Example) { @current = example.route() }
 
 pub fn tie(end: End, place: Place) {
