@@ -193,3 +193,26 @@ test "a finger can slide the middle and center it" {
   tab.tap("Center on the string")
   expect middle(tab) == "178° W"
 }
+
+test "the name of a port on the edge stays on its map, and nothing scrolls sideways" {
+  (width, large) = each((390, "plate_carree"), (1366, "gall_peters"))
+  tab = across_the_edge()
+  tab.resize(width, 768)
+  tab.click(css("#string .{large} button"))
+  for longitude in [-54, 46] {
+    slide_middle(tab, longitude)
+    expect not tab.overflows_horizontally(css("html"))
+    sea = tab.bounding_box(css("#string .large .sea"))
+    names = tab.bounding_boxes(css("#string .large text"))
+    expect names.count(name => name.x >= sea.x and name.x + name.width <= sea.x + sea.width) == 2
+  }
+}
+
+test "the experiment fits a laptop's window, even with the pins' sliders open" {
+  tab = across_the_edge()
+  tab.resize(1366, 768)
+  if each(false, true) { tab.press_in(css("#string summary"), "enter") }
+  tab.click(css("nav a", text: "Stretch a string"))
+  boxes = tab.bounding_boxes(css("#string :is(h2, .map, .globe), .middle :is(input, button)"))
+  expect boxes.count(box => box.y >= 0.0 and box.y + box.height <= 768.0) == 10
+}

@@ -1,4 +1,5 @@
 // Draws the string, a ruler's line and the ports, on a map or on the globe.
+import vectors { vec2 }
 import ../bench/pad { Handle }
 import ../drawing/paths
 import ../drawing/surface { Surface }
@@ -28,7 +29,7 @@ pub view Rigging(
     <g class.behind={not on.shows(place)}>
       <Pin at={on.point(place)}/>
       if name_size is some(size) and ports.port_at(end) is some(port) {
-        <Name port={port} at={on.point(place)} size={size}/>
+        <Name port={port} on={on} at={on.point(place)} size={size}/>
       }
     </g>
   }
@@ -41,6 +42,15 @@ view Pin(at: Point) {
   </Handle>
 }
 
-view Name(port: Port, at: Point, size: F64) {
-  <text x={paths.across(at)} y={paths.down(at)} dy="1.7em" font-size={size}>{port.title}</text>
+// About half the width of the longest port's name, in ems.
+const half_name = 3.5
+
+view Name(port: Port, on: Surface, at: Point, size: F64) {
+  // The middle can put a port at a map's side, and its name would hang off there.
+  live x = match on {
+    :flat(map) => min(at.x.abs(), map.reach().x - half_name * size / paths.units).copysign(at.x)
+    else => at.x
+  }
+
+  <text x={paths.across(vec2(@x, at.y))} y={paths.down(at)} dy="1.7em" font-size={size}>{port.title}</text>
 }
