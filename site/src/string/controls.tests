@@ -1,7 +1,10 @@
 // Choosing the middle of the maps. A spot on a map is given in degrees from its center.
+import math
 import test_tabs { BrowserTab, css, wait }
 import ../geometry/projection { Projection }
-import ../pointing { drag_on, open_page, pad_of, spot, strokes }
+import ../pointing { drag_on, inked_area, longest_jump, longest_side, open_page, pad_of, spot }
+import ../pointing { strokes }
+import ../world/lands { Land }
 import ./experiment { ends, length, loose_ends, pins_slid_to, ruler_bow }
 
 with test_tabs
@@ -215,4 +218,30 @@ test "the experiment fits a laptop's window, even with the pins' sliders open" {
   tab.click(css("nav a", text: "Stretch a string"))
   boxes = tab.bounding_boxes(css("#string :is(h2, .map, .globe), .middle :is(input, button)"))
   expect boxes.count(box => box.y >= 0.0 and box.y + box.height <= 768.0) == 10
+}
+
+fn inked_length(stroke: [(F64, F64)]) -> F64 {
+  var total = 0.0
+  for i in 1..stroke.size { total += longest_jump(stroke[i - 1..i + 1]) }
+  total
+}
+
+// Headlands and meridians are at whole degrees, so some middle puts each exactly on the edge.
+test "with any middle, each land takes as much ink as at 0°, and nothing streaks" {
+  set_time_limit(300s)
+  first = each(-180, -90, 0, 90)
+  tab = open_page()
+  areas = Land.all.map(land => inked_area(strokes(tab, "#string .gall_peters .{land.name}")))
+  for longitude in first..=first + 90 {
+    slide_middle(tab, longitude)
+    for i, land in Land.all {
+      ink = strokes(tab, "#string .gall_peters .{land.name}")
+      expect (inked_area(ink) / areas[i]).is_near(1.0, 0.001)
+      expect ink.all(piece => longest_side(piece) < 0.1)
+    }
+
+    // Twelve meridians and four parallels come to this much, and a streak would add to it.
+    grid = strokes(tab, "#string .plate_carree .grid:not(.equator)")
+    expect math.sum_of(grid, stroke => inked_length(stroke)).is_near(20.0 * math.pi, 0.01)
+  }
 }
