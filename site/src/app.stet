@@ -8,6 +8,8 @@ import ./island/studio
 import ./story/story { Story }
 import ./string/experiment as string
 import ./island/comparison
+import ./string/controls as string_controls
+import ./string/state as string_state
 
 // Only the islands' buttons, the drawing dialog and the story's button can choose another island.
 // These claims cover any handler or task that's added later, but not a new function in
@@ -18,6 +20,9 @@ claim never uses Island.new except [state.choose, state.first_island]
 // Nothing else can leave a copy or take it away, so no move can.
 claim never uses comparison.leave_copy except [controls.Comparing]
 claim never uses comparison.pick except [controls.Comparing, demonstration.Demonstration]
+
+// Only the middle's own slider and button can move it.
+claim never uses string_state.set_middle except [string_controls.MiddleControls]
 
 view Page() {
   <main class="dark">

@@ -41,7 +41,7 @@ pub view Controls() {
   <MiddleControls/>
 }
 
-view MiddleControls() {
+pub view MiddleControls() {
   <div class="middle">
     <Slider
       label="Map's middle"

@@ -10,12 +10,7 @@ import ./ports { Port }
 import ./state
 
 // `ruled_on` is the map that the ruler lies on. The ends are named if there's a `name_size`.
-pub view Rigging(
-  on: Surface,
-  ruled_on: Projection,
-  frame: Frame,
-  name_size: F64? = none,
-) {
+pub view Rigging(on: Surface, ruled_on: Projection, frame: Frame, name_size: F64? = none) {
   live ruler = figure.line(frame.all_to_local(state.current.ruler(ruled_on, state.middle)))
   live string = figure.line(frame.all_to_local(state.current.string()))
   live harbors =
@@ -52,5 +47,7 @@ view Name(port: Port, on: Surface, at: Point, size: F64) {
     else => at.x
   }
 
-  <text x={paths.across(vec2(@x, at.y))} y={paths.down(at)} dy="1.7em" font-size={size}>{port.title}</text>
+  <text x={paths.across(vec2(@x, at.y))} y={paths.down(at)} dy="1.7em" font-size={size}>
+    {port.title}
+  </text>
 }

@@ -26,15 +26,34 @@ var grip: Grip? = none
 
 pub fn show_ruler(is_shown: Bool) { @shows_ruler = is_shown }
 
-pub fn set_middle(longitude: Middle) { @middle = longitude }
+// Nothing else changes, so setting the middle back undoes it all.
+pub fn set_middle(longitude: Middle) {
+  claim @middle == longitude
+  claim identical(@current, old @current)
+  claim identical(@current.string_km(), old @current.string_km())
+  claim @shows_ruler == old @shows_ruler and identical(@grip, old @grip)
+
+  @middle = longitude
+}
 
 pub fn center_on_string() {
+  claim @middle == (@current.halfway_longitude() else old @middle)
+  claim identical(@current, old @current)
+  claim identical(@current.string_km(), old @current.string_km())
+  claim @shows_ruler == old @shows_ruler and identical(@grip, old @grip)
+
   if @current.halfway_longitude() is some(longitude) { set_middle(longitude) }
 }
 
-pub fn show(example: Example) { @current = example.route() }
+pub fn show(example: Example) {
+  claim @middle == old @middle
+
+  @current = example.route()
+}
 
 pub fn tie(end: End, place: Place) {
+  claim @middle == old @middle
+
   match end {
     :from => @current.from = place
     :to => @current.to = place
@@ -43,6 +62,8 @@ pub fn tie(end: End, place: Place) {
 
 // A map counts a gesture's longitudes from its middle, and the globe gives true ones.
 pub fn follow(gesture: Gesture, counted_from: Middle = 0) {
+  claim @middle == old @middle
+
   match gesture {
     :press(aim) => @grip = Grip { end: nearer_end(aim, counted_from), before: @current }
     :drag(place) => carry_to(place, counted_from)
