@@ -8,7 +8,7 @@ A web page that shows what six map projections do to area, shape and shortest ro
 - **Stretch a string** between two ports, or drag its pins anywhere. Each map shows it bending or breaking, and how much longer a ruler's straight line would be.
 - **Choose the middle** of the string's six maps with a slider, or center them on the string. The readings, the rulers and dragging go by the maps as they're drawn, and printed longitudes stay the true ones. A reload brings back 0°.
 
-The drawing board, the buttons, the lists and the sliders for the island and the pins all work from the keyboard. The story's globe stops when it has the focus, and the left and right arrows turn it.
+The drawing board, the buttons, the lists and the sliders for the island, the pins and the middle all work from the keyboard. The story's globe stops when it has the focus, and the left and right arrows turn it.
 
     stet run --watch    # serves the page, and needs Node 22.15 or later
     stet test           # runs the tests, some of them in Chromium
@@ -33,15 +33,20 @@ The drawing board, the buttons, the lists and the sliders for the island and the
 - Only tested: that the page goes on drawing the copy and the lands as they were. The lands come from a fixed seed, and no var holds them.
 
 **Changing the maps' middle never moves a pin on the globe or changes the string's length.**
+- Proved: setting the middle, or centering it on the string, leaves both pins and the length exactly as they were. Nor does a drag, a cancel, a pin's slider, a port or a route change the middle. These rely on Stet's experimental model of a page's vars.
+- Checked by the compiler: only the middle's slider and its button can set it. That wouldn't cover a new function in string/state.stet.
+- Only tested: that those two controls do nothing more, that the page prints that length and draws the pins at their places, that the halfway longitude is right, and that the maps, the rulers and a drag go by the middle.
 
 **With the middle back at 0°, every map and reading is just as it was.**
+- Proved: the middle becomes exactly the whole number that it's set to, and the pins, the Ruler switch and any drag stay as they were. So setting it back leaves no trace in them.
+- Only tested: that the page then draws the same paths and prints the same words.
 
 **Shapes that cross the map's edge are split there, with no streak across the page.** The proofs are in longitude and latitude.
 - Proved of every piece: it stays between the map's two sides, and never steps more than 3° either way. A line goes on to each point that it's given the short way round, with no detour.
 - Proved of a split line: its pieces take exactly the steps of the whole line, in order, at the same places on the globe. It breaks only at the edge, and goes on from the same latitude on the other side.
 - Proved of a split shape: every step of its coast is in a piece, and apart from steps along the edge, none is added or drawn twice. Every filled piece ends where it began, so closing it draws nothing. A coast that circles a pole is closed along one meridian and the pole that it comes nearer to, and any other coast is left as it is.
 - Where that stops: the proofs start from the points that tracing a coast gives, and end at the pieces. The nearer pole is the right one only for a shape that's well within a hemisphere, as a test finds each coast of the lands and the whole drawing board to be.
-- Only tested: that tracing visits every corner by shortest routes, that the ink falls inside the coast, and all the drawing that comes after the split. For the story, tests look for long strides and misplaced ink in every land at each twentieth of a chapter, and for long strides in every path on the page's own picture at each quarter. Others see that a lifted land is inked inside its coasts at many places and turns, that an island's ink is within about 3% of its printed size from pole to pole, and that the string joins its pins.
+- Only tested: that tracing visits every corner by shortest routes, that the ink falls inside the coast, and all the drawing that comes after the split. For the story, tests look for long strides and misplaced ink in every land at each twentieth of a chapter, and for long strides in every path on the page's own picture at each quarter. Others see that a lifted land is inked inside its coasts at many places and turns, that an island's ink is within about 3% of its printed size from pole to pole, that the string joins its pins, and that the lands and the grid split cleanly at each of the 361 middles.
 
 **A map is described as preserving area or angles only when its projection does.** None of this is proved.
 - Only tested: the labels come from one table. The tests measure each projection at every 5°, and require a label exactly when the measurements bear it out. A picture that's partway between two maps has no label.
@@ -68,8 +73,8 @@ Page tests also read the figures and the drawn paths back, and compare them with
 - A share that rounds to 10.0% reads "10%". "The copy" is in the list only while there is one.
 - A drawn island needs 3 to 600 corners and 100,000 km², and its coast can't cross itself. Small loops, such as a hand's overshoot, are cut off as it's drawn, unless they'd take over a quarter of its corners or a twentieth of its land.
 - One drawn island is kept, and the dialog says when a launch will replace it. Tabs share it and the sketch.
-- The string goes as a bird flies, over land too, and its ends stay within 85° of the equator and just short of 180°. One that passes close to a pole really does run along the top or the bottom of some maps.
-- When the middle puts a pin exactly on the maps' edge, it's drawn on the side that its string is on, so the string doesn't break there.
+- The string goes as a bird flies, over land too, and its ends stay within 85° of the equator and just short of the true 180°, whatever the middle is. One that passes close to a pole really does run along the top or the bottom of some maps.
+- When the middle puts a pin exactly on the maps' edge, it's drawn on the side that its string is on, so the string doesn't break there. A port's name is nudged inward at a map's side.
 - "Center on the string" moves the maps at once. Between opposite places it goes by the string that's drawn, which sets off east.
 - A press picks up the pin that looks nearest. A port catches a pin that's dragged near it, but not one that's moved by a slider.
 
