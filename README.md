@@ -17,36 +17,40 @@ The drawing board, the buttons, the lists and the sliders for the island, the pi
 
 ## The rules that it keeps
 
+Two gaps are shared by all of these rules:
+- **The proofs are about what the page works out, and not what it shows.** That it draws and prints those answers is only tested. So is that each control asks for the right thing, such as the place that a drag, a slider or a voyage sends the island to.
+- **The proofs about the controls rely on Stet's experimental model of a page.** The compiler checks which controls can change the island, the comparison and the middle. A new function in island/state.stet, island/comparison.stet or string/state.stet could get round that check.
+
 **Moving or turning an island never changes its true area or its number of corners, and never shifts an isle against its mainland.**
-- Proved: a drag, a cancel, a slider's move, a turn and each frame of a voyage leave the page's island with exactly the outline and the area that it had. However it's put, each of its coasts has as many corners as in its outline, and one formula carries them all, isles and mainland alike. If it's put at a place on the map, that's where it is, with the turn that it had. Turning it leaves it at its place.
-- Checked by the compiler: only the islands' buttons, the drawing dialog and the story's button can choose another.
-- Where that stops: island/state.stet owns the island, so a function that's added to that small file could still replace it, if a handler or a task called it outside those moves. The proof relies on Stet's experimental model of a page's vars.
-- Only tested: that a drag or a voyage picks the right place, that a turn is clockwise, that a lifted land lies on its original, that the island's area was measured correctly, that the formula keeps distances and the corners still enclose that area, and that the page prints and draws the same island through each kind of move.
+- Proved: no drag, canceled drag, slider or voyage changes the island's outline, its true area or its number of corners. One formula places every corner on the globe, for the isles and the mainland alike.
+- Checked by the compiler: only the islands' buttons, the drawing dialog and the story's button can choose another island.
+- Only tested: that the area was measured correctly, and that the formula keeps distances, so the corners still enclose that area. Also that the Turn slider turns the island clockwise and leaves it in its place, that a drag keeps its turn, and that a lifted land lies on its original.
 
 **The true share never changes as the island moves or turns, and a map that keeps areas prints exactly that share.**
-- Proved: the true share depends only on the island's outline and on what it's compared with, and no move changes either. The share for a map that's labeled as keeping areas is that very number, since it's used there in place of a measurement.
-- Only tested: that a share is the right figure, that measuring a land on those maps gives the same to one part in 10,000, the other maps' shares, and how the page prints them.
+- Proved: the true share depends only on the island's outline and on what it's compared with, and no move changes either. A map that's labeled "Keeps areas" is given that very number as its share, in place of a measurement.
+- Only tested: that the true share is the right figure, and that measuring a land on those maps gives the same to one part in 10,000. The other maps' shares, every map's "×" figure and the story's bars are measured, and are only tested too.
 
 **Moving the island never moves or changes the copy or the world's lands.**
-- Proved: a drag, a cancel, a slider's move, a turn and each frame of a voyage leave what's compared with exactly as it was.
-- Checked by the compiler: only the controls for comparing can leave a copy, and only they and the story's button can pick something else. That wouldn't cover a new function in island/comparison.stet.
-- Only tested: that the page goes on drawing the copy and the lands as they were. The lands come from a fixed seed, and no var holds them.
+- Proved: no drag, canceled drag, slider or voyage changes the copy or the land that the island is compared with.
+- Checked by the compiler: only the controls for comparing can leave a copy. Only they and the story's button can pick something else to compare with.
+- Only tested: that the world's lands stay as they were. They come from a fixed seed, and nothing stores them where they could be changed.
 
 **Changing the maps' middle never moves a pin on the globe or changes the string's length.**
-- Proved: setting the middle, or centering it on the string, leaves both pins and the length exactly as they were. Nor does a drag, a cancel, a pin's slider, a port or a route change the middle. These rely on Stet's experimental model of a page's vars.
-- Checked by the compiler: only the middle's slider and its button can set it. That wouldn't cover a new function in string/state.stet.
-- Only tested: that those two controls do nothing more, that the page prints that length and draws the pins at their places, that the halfway longitude is right, and that the maps, the rulers and a drag go by the middle.
+- Proved: setting the middle, or centering it on the string, leaves both pins and the length exactly as they were. Moving a pin, or picking a port or a route, leaves the middle as it was.
+- Checked by the compiler: only the middle's slider and its button can set it.
+- Only tested: that those two controls do nothing else, that centering finds the right longitude, and that the maps, the rulers and a drag go by the middle.
 
 **With the middle back at 0°, every map and reading is just as it was.**
-- Proved: the middle becomes exactly the whole number that it's set to, and the pins, the Ruler switch and any drag stay as they were. So setting it back leaves no trace in them.
-- Only tested: that the page then draws the same paths and prints the same words.
+- Proved: the middle becomes exactly the number that it's set to. The pins, the Ruler switch and any drag that's under way stay as they were.
+- Only tested: that the maps and the readings then come out the same.
 
-**Shapes that cross the map's edge are split there, with no streak across the page.** The proofs are in longitude and latitude.
-- Proved of every piece: it stays between the map's two sides, and never steps more than 3° either way. A line goes on to each point that it's given the short way round, with no detour.
-- Proved of a split line: its pieces take exactly the steps of the whole line, in order, at the same places on the globe. It breaks only at the edge, and goes on from the same latitude on the other side.
-- Proved of a split shape: every step of its coast is in a piece, and apart from steps along the edge, none is added or drawn twice. Every filled piece ends where it began, so closing it draws nothing. A coast that circles a pole is closed along one meridian and the pole that it comes nearer to, and any other coast is left as it is.
-- Where that stops: the proofs start from the points that tracing a coast gives, and end at the pieces. The nearer pole is the right one only for a shape that's well within a hemisphere, as a test finds each coast of the lands and the whole drawing board to be.
-- Only tested: that tracing visits every corner by shortest routes, that the ink falls inside the coast, and all the drawing that comes after the split. For the story, tests look for long strides and misplaced ink in every land at each twentieth of a chapter, and for long strides in every path on the page's own picture at each quarter. Others see that a lifted land is inked inside its coasts at many places and turns, that an island's ink is within about 3% of its printed size from pole to pole, that the string joins its pins, and that the lands and the grid split cleanly at each of the 361 middles.
+**Shapes that cross the map's edge are split there, with no streak across the page.** A coast or a string is first traced as points of longitude and latitude, then split into pieces, and then drawn on a map. The splitting is proved, and the tracing and the drawing are only tested.
+- Proved of every piece: it stays between the map's two sides, and no step in it covers more than 3° of longitude or of latitude. Traced points are joined the short way round, with no detour.
+- Proved of a line: splitting it loses nothing and adds nothing. It breaks only at the edge, and goes on from the same latitude on the other side.
+- Proved of a filled shape: its pieces have all of its coast, just once, and add only the cut along the edge. Each piece ends where it began. A coast that circles a pole is first closed by way of the pole that it comes nearer to.
+- Not proved: that the nearer pole is the one inside the coast. That needs a shape that's well within a hemisphere, and a test finds that the lands and the whole drawing board are.
+- Not proved: whether the string reads "Breaks at the edge" when it should. A string that goes right over a pole runs along the map's top or bottom, and the proofs let it go either way there. REVIEWS.md has a case where it goes the wrong way.
+- Only tested: that tracing visits every corner by shortest routes, that the ink falls inside the coast, and that the string joins its pins. Tests look for streaks or misplaced ink all through the story, in lifted lands at many places and turns, and in the lands and the grid at all 361 middles. An island's ink is within about 3% of its printed size from pole to pole.
 
 **A map is described as preserving area or angles only when its projection does.** None of this is proved.
 - Only tested: the labels come from one table. The tests measure each projection at every 5°, and require a label exactly when the measurements bear it out. A picture that's partway between two maps has no label.
