@@ -1,6 +1,7 @@
 import test_tabs { BrowserTab, css, wait }
 import ../geometry/projection { Projection }
 import ../pointing { drag_on, inked_area, open_page, pad_of, spot, strokes }
+import ./controls { growths, lift, slide_to, turn }
 
 with test_tabs
 
@@ -128,4 +129,82 @@ test "a press that doesn't move leaves the island where it is, wherever it's hel
       expect position(tab) == before
     }
   }
+}
+
+fn lift_on_phone(land: Str) -> BrowserTab {
+  tab = lift(land)
+  tab.resize(390, 844)
+  tab
+}
+
+// Swipes up from a point of `target`, and checks that the page did scroll.
+fn scroll_from(tab: BrowserTab, target: Str, at: (F64, F64), rise: F64) {
+  tab.finger_down(target, at.0, at.1)
+  top = tab.bounding_box(target).y
+  tab.finger_move(target, at.0, at.1 - rise)
+  tab.finger_up()
+  expect tab.bounding_box(target).y < top
+}
+
+fn scroll_from_sea(tab: BrowserTab) {
+  scroll_from(tab, pad_of("island", :mercator), spot(:mercator, -20, -55), 30_000.0)
+}
+
+test "Hrimland reaches Solmara though she scrolls on to the other maps" {
+  tab = lift_on_phone("Cat")
+
+  // The story's picture covers the top half of the screen.
+  tab.focus("Lay Hrimland on Solmara")
+  tab.scroll_by(css("#stage"), 0.0, -200.0)
+  tab.tap("Lay Hrimland on Solmara")
+  wait(2500ms)
+  expect position(tab) != "0°, 51° E"
+  scroll_from_sea(tab)
+  wait(6s)
+  expect position(tab) == "0°, 51° E" and growths(tab)[1] == "×1.01"
+  expect tab.texts(css("#island .mercator .share")) == ["Looks 8.5% of Solmara"]
+}
+
+fn ombria_halfway_home() -> BrowserTab {
+  tab = lift_on_phone("Ombria")
+  tab.type("Turn", "90")
+  slide_to(tab, 40, 0)
+  tab.tap("Home")
+  wait(2500ms)
+  expect turn(tab) != "90°" and turn(tab) != "0°"
+  tab
+}
+
+test "Ombria gets home, and loses its turn, though she scrolls" {
+  tab = ombria_halfway_home()
+  scroll_from_sea(tab)
+  wait(6s)
+  expect position(tab) == "2° S, 141° E" and turn(tab) == "0°"
+}
+
+test "a finger's tap or drag ends a voyage, and a later scroll doesn't bring it back" {
+  tab = ombria_halfway_home()
+  (pad, sea, was_turned) = (pad_of("island", :mercator), spot(:mercator, -100, -40), turn(tab))
+  if each("tap", "drag") == "tap" {
+    tab.finger_down(pad, sea.0, sea.1)
+  } else {
+    longitude = tab.value("Longitude").to_int() else panic("it isn't a number")
+    latitude = tab.value("Latitude").to_int() else panic("it isn't a number")
+    held = spot(:mercator, longitude, latitude)
+    tab.finger_down(pad, held.0, held.1)
+    tab.finger_move(pad, sea.0, sea.1)
+  }
+
+  tab.finger_up()
+  dropped_at = position(tab)
+  expect dropped_at.starts_with("40° S, 10")
+  scroll_from_sea(tab)
+  wait(6s)
+  expect position(tab) == dropped_at and turn(tab) == was_turned
+}
+
+test "a swipe that starts on a slider only scrolls" {
+  tab = lift_on_phone("Square")
+  scroll_from(tab, "Latitude", (20.0, 12.0), 150.0)
+  expect position(tab) == "0°, 28° W" and tab.value("Latitude") == "0"
 }
