@@ -86,6 +86,25 @@ pub fn follow(gesture: Gesture) {
   claim identical(state.current.outline, old state.current.outline)
   claim identical(comparison.other, old comparison.other)
 
+  // Any touch may yet turn out to be a scroll, which cancels it. So only a release can end a
+  // voyage, and a cancel puts the island back.
+  claim identical(state.current.turn, old state.current.turn)
+  claim if gesture is :release(_) and old @grip is not none {
+    @voyage is none
+  } else {
+    identical(@voyage?.goal, old @voyage?.goal)
+      and identical(@voyage?.turn_to_undo, old @voyage?.turn_to_undo)
+  }
+
+  claim match gesture {
+    :press(_) => @grip is some(held) and identical(held.before, old state.current.center)
+    :drag(_) => identical(@grip, old @grip)
+    :release(_) => @grip is none
+    :cancel => if old @grip is some(held) and held.before.is_on_map() {
+      state.current.center == held.before
+    }
+  }
+
   match gesture {
     :press(aim) => (@grip, @voyage) = (grip_at(aim.place()), none)
     :drag(place) => carry_to(place)

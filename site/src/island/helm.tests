@@ -208,3 +208,52 @@ test "a swipe that starts on a slider only scrolls" {
   scroll_from(tab, "Latitude", (20.0, 12.0), 150.0)
   expect position(tab) == "0°, 28° W" and tab.value("Latitude") == "0"
 }
+
+// Each picture and slider, with a point of it that's clear of the island, and how far to swipe.
+fn places_to_swipe() -> List<(Text, (F64, F64), F64)> {
+  Projection.all.map(map => (pad_of("island", map), spot(map, -150, -40), 25_000.0))
+    + [(css("#island .globe .pad"), (-7000.0, 5000.0), 15_000.0)]
+    + ["Latitude", "Longitude", "Turn"].map(slider => (Text(slider), (20.0, 12.0), 150.0))
+}
+
+test "wherever a scroll starts, and whenever, the island ends up as it would without one" {
+  set_time_limit(300s)
+  (button, lead, arrival) = each(
+    ("Leave a copy", 0s, "10° N, 60° E, 70°"),
+    ("North", 0s, "60° N, 60° E, 70°"),
+    ("Home", 2s, "0°, 28° W, 0°"),
+  )
+  tab = lift_on_phone("Square")
+  for (target, at, rise) in places_to_swipe() {
+    slide_to(tab, 10, 60)
+    tab.type("Turn", "70")
+    tab.tap(button)
+    wait(lead)
+    scroll_from(tab, target, at, rise)
+    wait(6s)
+    expect (target, "{position(tab)}, {turn(tab)}") == (target, arrival)
+  }
+}
+
+test "a scroll undoes nothing that she asked for while her finger rested on the sea" {
+  (control, arrival) = each(
+    ("North", "60° N, 70° E, 45°"),
+    ("Latitude", "30° N, 70° E, 45°"),
+    ("Turn", "19° N, 70° E, 30°"),
+    ("Star", "0°, 28° W, 0°"),
+  )
+  tab = ombria_halfway_home()
+  (pad, (x, y)) = (pad_of("island", :mercator), spot(:mercator, -20, -55))
+  tab.finger_down(pad, x, y)
+  if control is "Latitude" | "Turn" {
+    tab.type(control, "30")
+  } else {
+    tab.press_in(control, "enter")
+  }
+
+  wait(each(1s, 6s))
+  tab.finger_move(pad, x, y - 30_000.0)
+  tab.finger_up()
+  wait(6s)
+  expect "{position(tab)}, {turn(tab)}" == arrival
+}
