@@ -26,6 +26,10 @@ Two gaps are shared by all of these rules:
 - Checked by the compiler: only the islands' buttons, the drawing dialog and the story's button can choose another island.
 - Only tested: that the area was measured correctly, and that the formula keeps distances, so the corners still enclose that area. Also that the Turn slider turns the island clockwise and leaves it in its place, that a drag keeps its turn, and that a lifted land lies on its original.
 
+**Scrolling the page never changes where the island ends up, or its turn.** A browser tells the page that a touch was only a scroll by canceling it.
+- Proved: a press, a drag or a cancel never ends a voyage or changes where it's bound, and none of them turns the island. Letting go of the island does end its voyage. A cancel puts back an island that has only been dragged since the press.
+- Only tested: that a voyage waits while the island is held and then goes on to its end, and that a swipe from a slider leaves that alone. The tests really scroll from each map, the globe and each of the island's sliders, with Chromium's emulated touch.
+
 **The true share never changes as the island moves or turns, and a map that keeps areas prints exactly that share.**
 - Proved: the true share depends only on the island's outline and on what it's compared with, and no move changes either. A map that's labeled "Keeps areas" is given that very number as its share, in place of a measurement.
 - Only tested: that the true share is the right figure, and that measuring a land on those maps gives the same to one part in 10,000. The other maps' shares, every map's "×" figure and the story's bars are measured, and are only tested too.
@@ -72,6 +76,8 @@ Page tests also read the figures and the drawn paths back, and compare them with
 - Mercator is cut off at 85°. The part of an island that runs off it still counts, and an island over a pole is ×∞. Its close-up then stops about ten meters from the pole.
 - An island keeps its turn from north as it moves, and passes over land. So if it's pulled off a pole by its far side, it swings round. And a spot that's far to the east or west of its balance point can't reach a pole, so it follows the pointer as nearly as it can.
 - Lifting a land ends any drag or voyage, so that it lies on its original. Any other island takes the last one's place and carries on, and if that was on its way home, it makes for its own. The Turn slider ends a voyage, as the other sliders do.
+- A voyage waits while a map or the globe is pressed. A tap or a drag then ends it, and a touch that scrolls or is interrupted lets it go on. A swipe that starts on the island is a drag.
+- A slider goes to a finger once that slides sideways or lifts, and not as it lands.
 - A press on the sea calls the island over only if it's further out than every corner, isles included. A nearer one holds the island by that spot.
 - A land is "split" only when the edge cuts one of its coasts. If the edge passes between the mainland and an isle, the close-up still brings them together.
 - A share that rounds to 10.0% reads "10%". "The copy" is in the list only while there is one.

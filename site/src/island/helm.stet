@@ -18,7 +18,13 @@ pub fn move_to(place: Place) {
   claim identical(comparison.other, old comparison.other)
 
   @voyage = none
+  settle_at(place)
+}
+
+// A cancel undoes the drag alone, and not a move that was made some other way meanwhile.
+fn settle_at(place: Place) {
   state.put_at(place)
+  if edit @grip is some(held) { held.before = state.current.center }
 }
 
 pub fn turn_to(degrees: F64) {
@@ -62,11 +68,14 @@ pub fn take_over() {
   claim identical(comparison.other, old comparison.other)
 
   if state.current.outline.origin is not none { (@grip, @voyage) = (none, none) }
-  if @voyage is some(trip) and trip.turn_to_undo is not none { sail_home() }
+  if @voyage is some(trip) and trip.turn_to_undo is not none {
+    sail_home()
+    set_paused(trip.is_paused)
+  }
 }
 
 task sail {
-  run while @voyage is not none
+  run while @voyage is some(trip) and not trip.is_paused
 
   await motion.each_frame(seconds => sail_on(seconds))
 }
@@ -77,7 +86,7 @@ fn sail_on(seconds: F64) {
 
   var trip = @voyage else return
   trip.elapsed += seconds
-  state.put_at(trip.position())
+  settle_at(trip.position())
   if trip.turn() is some(degrees) { state.turn_to(degrees) }
   @voyage = if trip.is_over() { none } else { trip }
 }
@@ -106,21 +115,40 @@ pub fn follow(gesture: Gesture) {
   }
 
   match gesture {
-    :press(aim) => (@grip, @voyage) = (grip_at(aim.place()), none)
+    :press(aim) => {
+      @grip = grip_at(aim.place())
+      set_paused(true)
+    }
     :drag(place) => carry_to(place)
     :release(place) => {
       carry_to(place)
-      @grip = none
+      if @grip.take() is not none { @voyage = none }
     }
-    :cancel => if @grip.take() is some(held) { move_to(held.before) }
+    :cancel => if @grip.take() is some(held) {
+      state.put_at(held.before)
+      set_paused(false)
+    }
   }
 }
 
+fn set_paused(is_paused: Bool) {
+  if edit @voyage is some(trip) { trip.is_paused = is_paused }
+}
+
 fn grip_at(place: Place) -> Grip {
+  claim identical(result.before, state.current.center)
+
   Grip { spot: state.current.spot_at(place), before: state.current.center }
 }
 
 fn carry_to(place: Place) {
+  claim identical(state.current.outline, old state.current.outline)
+  claim identical(state.current.turn, old state.current.turn)
+  claim identical(comparison.other, old comparison.other) and identical(@grip, old @grip)
+  claim identical(@voyage?.goal, old @voyage?.goal)
+  claim identical(@voyage?.turn_to_undo, old @voyage?.turn_to_undo)
+
   spot = @grip?.spot else return
-  move_to(state.current.center_to_put(spot, place))
+  set_paused(true)
+  state.put_at(state.current.center_to_put(spot, place))
 }

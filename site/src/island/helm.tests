@@ -257,3 +257,18 @@ test "a scroll undoes nothing that she asked for while her finger rested on the 
   wait(6s)
   expect "{position(tab)}, {turn(tab)}" == arrival
 }
+
+test "a finger moves a slider as it slides, or when it lifts from a tap, and that ends a voyage" {
+  tab = ombria_halfway_home()
+  box = tab.bounding_box("Turn")
+  if each("tap", "slide") == "tap" {
+    tab.finger_down("Turn", box.width - 2.0, 12.0)
+    tab.finger_up()
+  } else {
+    tab.finger_down("Turn", 20.0, 12.0)
+    tab.finger_move("Turn", box.width, 12.0)
+  }
+
+  wait(6s)
+  expect position(tab) == "19° N, 70° E" and turn(tab) == "180°"
+}

@@ -21,8 +21,15 @@ pub fn Destination.from(self, start: Place) -> Place {
 
 const voyage_seconds = 2.0
 
-// Only a voyage home has a turn to undo.
-pub data Voyage { from: Place, goal: Place, turn_to_undo: F64? = none, elapsed: F64 = 0.0 }
+pub data Voyage {
+  from: Place,
+  goal: Place,
+  // Only a voyage home has one.
+  turn_to_undo: F64? = none,
+  elapsed: F64 = 0.0,
+  // It waits while the island is held.
+  is_paused: Bool = false,
+}
 
 pub fn Voyage.is_over(self) -> Bool { @elapsed >= voyage_seconds }
 

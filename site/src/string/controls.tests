@@ -197,6 +197,15 @@ test "a finger can slide the middle and center it" {
   expect middle(tab) == "178° W"
 }
 
+test "a finger that scrolls from the middle's slider leaves it alone" {
+  tab = across_the_edge()
+  tab.resize(390, 800)
+  tab.finger_down("Map's middle", 20.0, 12.0)
+  tab.finger_move("Map's middle", 20.0, -150.0)
+  tab.finger_up()
+  expect middle(tab) == "0°" and tab.value("Map's middle") == "0"
+}
+
 test "the name of a port on the edge stays on its map, and nothing scrolls sideways" {
   (width, large) = each((390, "plate_carree"), (1366, "gall_peters"))
   tab = across_the_edge()
