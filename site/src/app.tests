@@ -1,5 +1,5 @@
 import test_tabs { BrowserTab, css, open_tab, wait }
-import ./pointing { open_page }
+import ./pointing { holds, open_page }
 
 with test_tabs
 
@@ -78,4 +78,33 @@ test "a reading with a share stays off its map and inside its card, at any width
       expect words.y + words.height <= cards[i].y + cards[i].height
     }
   }
+}
+
+fn expect_readings_inside(tab: BrowserTab, bench: Str) {
+  (cards, pictures) =
+    (tab.bounding_boxes(css("#{bench} .map")), tab.bounding_boxes(css("#{bench} .picture")))
+  lines = tab.bounding_boxes(css("#{bench} .reading p"))
+  for i, line in lines {
+    owner = i * cards.size / lines.size
+    expect holds(cards[owner], line) and not line.overlaps(pictures[owner])
+  }
+
+  expect not tab.overflows_horizontally(css("html, .reading p"))
+}
+
+test "on a narrow phone, the readings across the edge are inside their cards" {
+  (width, height) = each((320, 568), (360, 740))
+  tab = open_page()
+  tab.resize(width, height)
+  tab.set_reduced_motion(true)
+  tab.tap("Across the edge")
+  expect tab.texts(css("#string .detail")).map(text => text.words().list().reversed()[1])
+    == ["23,960", "23,880", "24,030", "23,890", "23,190", "9,040"]
+  expect_readings_inside(tab, "string")
+
+  tab.press_in("Lay Hrimland on Solmara", "enter")
+  tab.type("Latitude", "70")
+  tab.type("Longitude", "178")
+  expect tab.texts(css("#island .plate_carree .detail")) == ["Angles off by up to 92° · split"]
+  expect_readings_inside(tab, "island")
 }

@@ -1,5 +1,5 @@
 // Helpers for page tests that point at maps and read their drawings back.
-import test_tabs { BrowserTab, css, open_tab, wait }
+import test_tabs { BoundingBox, BrowserTab, css, open_tab, wait }
 import vectors { vec2 }
 import ./drawing/bounds { Bounds }
 import ./drawing/paths
@@ -16,6 +16,11 @@ pub fn open_page() -> BrowserTab {
 pub fn scroll_chapters(tab: BrowserTab, count: F64) {
   tab.scroll_by(css("#stage"), 0.0, count * tab.bounding_box(css("#globe")).height)
   wait(50ms)
+}
+
+pub fn holds(outer: BoundingBox, inner: BoundingBox) -> Bool {
+  inner.x >= outer.x and inner.x + inner.width <= outer.x + outer.width
+    and inner.y >= outer.y and inner.y + inner.height <= outer.y + outer.height
 }
 
 pub fn pad_of(bench: Str, map: Projection) -> Text { css("#{bench} .{map.name} .pad") }
