@@ -108,3 +108,45 @@ test "on a narrow phone, the readings across the edge are inside their cards" {
   expect tab.texts(css("#island .plate_carree .detail")) == ["Angles off by up to 92° · split"]
   expect_readings_inside(tab, "island")
 }
+
+// The widths fall on both sides of each change in a reading's layout. This gives the heights of the
+// maps and their cards at each one.
+fn expect_readings_inside_at_every_width(tab: BrowserTab) -> List<List<F64>> {
+  widths = [320, 340, 360, 375, 390, 412, 430, 480, 590, 700, 720, 840, 900, 1050, 1240, 1366, 1920]
+  widths.map(width => {
+    tab.resize(width, 768)
+    for bench in ["island", "string"] { expect_readings_inside(tab, bench) }
+    tab.bounding_boxes(css(".map, .map .picture")).map(box => box.height.round())
+  })
+}
+
+test "at any width, the longest readings are inside their cards, and resize no map" {
+  set_time_limit(300s)
+  (large, other) =
+    each(("mercator", "Nothing"), ("mercator", "Farsouth"), ("mollweide", "Farsouth"))
+  tab = busiest_page()
+  if large != "mercator" {
+    for bench in ["island", "string"] { tab.press_in(css("#{bench} .{large} button"), "enter") }
+  }
+
+  tab.type("Compare with", other)
+  tab.click("Square")
+  tab.type("Longitude", "0")
+  tab.click("Along the equator")
+  with_short_readings = expect_readings_inside_at_every_width(tab)
+
+  tab.press_in(css("#string summary"), "enter")
+  for (slider, degrees) in [("From: longitude", "180"), ("To: longitude", "-179")] {
+    tab.type(slider, degrees)
+  }
+
+  tab.press_in(css("#string summary"), "enter")
+  expect tab.has_text(css("#string .mercator .detail"), "35,764% longer")
+  for (island, latitude) in [("Solmara", "56"), ("Yours", "86")] {
+    tab.click(island)
+    tab.type("Longitude", "180")
+    tab.type("Latitude", latitude)
+    expect tab.texts(css("#island .mercator .detail")) == ["Angles are true · runs off the map"]
+    expect expect_readings_inside_at_every_width(tab) == with_short_readings
+  }
+}
