@@ -80,6 +80,7 @@ Page tests also read the figures and the drawn paths back, and compare them with
 - A slider goes to a finger once that slides sideways or lifts, and not as it lands.
 - A press on the sea calls the island over only if it's further out than every corner, isles included. A nearer one holds the island by that spot.
 - A land is "split" only when the edge cuts one of its coasts. If the edge passes between the mainland and an isle, the close-up still brings them together.
+- From 320 wide up, a card keeps room for its longest reading, so a short one leaves some blank. If a wider font or a freak figure needs more, the card grows.
 - A share that rounds to 10.0% reads "10%". "The copy" is in the list only while there is one.
 - A drawn island needs 3 to 600 corners and 100,000 km², and its coast can't cross itself. Small loops, such as a hand's overshoot, are cut off as it's drawn, unless they'd take over a quarter of its corners or a twentieth of its land.
 - One drawn island is kept, and the dialog says when a launch will replace it. Tabs share it and the sketch.

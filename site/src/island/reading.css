@@ -1,8 +1,9 @@
-/* The height is fixed, so that a longer reading never resizes a map in the middle of a drag. */
-.reading { display: flex; align-items: center; gap: 0.8em; height: calc(4.3em + var(--share-line, 0em)) }
+/* There's room for the longest reading, so that none resizes a map in the middle of a drag. It can
+   still grow, for a wider font. The widths are in ems, since the large map's lettering is larger. */
+.reading { display: flex; align-items: center; gap: 0.8em; min-height: calc(4.4em + var(--share-line, 0em)) }
 
 /* A narrow reading wraps, and then has no line to spare for a share. */
-@container (max-width: 17.5rem) {
+@container (max-width: 23em) {
   .has-share { --share-line: 1.3em }
 }
 
@@ -16,18 +17,27 @@ span { display: inline-block }
 .detail { color: var(--faded) }
 
 @media (max-width: 700px) {
-  .reading { align-items: start; gap: 0.5em; height: calc(4.6em + var(--share-line, 0em)) }
+  .reading { align-items: start; gap: 0.5em; min-height: calc(4.6em + var(--share-line, 0em)) }
 }
 
-@container (max-width: 15rem) {
-  .reading { position: relative; align-items: start; height: calc(7em + var(--share-line, 0em)) }
+@container (max-width: 20.75em) {
+  .reading { position: relative; align-items: start; min-height: calc(7em + var(--share-line, 0em)) }
   svg { position: absolute; right: 0; height: 2.9em }
   b { display: block; line-height: 1.75 }
 }
 
 /* From this width on, the line about angles doesn't wrap. */
-@container (12rem < width <= 15rem) {
-  .reading { height: calc(5.7em + var(--share-line, 0em)) }
+@container (15.75em < width <= 20.75em) {
+  .reading { min-height: calc(5.7em + var(--share-line, 0em)) }
+}
+
+/* On a narrow phone the share wraps too, and then so does the area. */
+@container (max-width: 13.75em) {
+  .has-share { --share-line: 2.6em }
+}
+
+@container (max-width: 12em) {
+  .reading { min-height: calc(8.3em + var(--share-line, 0em)) }
 }
 
 @container beside-map (min-width: 0) {
