@@ -1,6 +1,6 @@
 import random
-import test_tabs { BrowserTab, css }
-import ../pointing { drag_on, open_page }
+import test_tabs { BoundingBox, BrowserTab, css }
+import ../pointing { drag_on, holds, open_page }
 
 with test_tabs
 
@@ -237,4 +237,33 @@ test "a launch undoes the turn, and a reload brings back the drawing and nothing
   tab.reload()
   expect facts(tab) == ["637,000 km²", "4"] and tab.stored(:local, "island") == kept
   expect tab.value("Turn") == "0" and tab.value("Compare with") == "nothing"
+}
+
+// The dialog scrolls what it can't hold, so its parts have to be inside it as well as the window.
+fn expect_all_in_view(tab: BrowserTab, width: Int, height: Int) {
+  window = BoundingBox { x: 0.0, y: 0.0, width: F64(width), height: F64(height) }
+  dialog = tab.bounding_box(css("dialog"))
+  parts = tab.bounding_boxes(css("#board, dialog p, dialog button"))
+  expect holds(window, dialog) and parts.count(part => holds(dialog, part)) == 6
+  for i, part in parts { expect not parts[..i].any(other => other.overlaps(part)) }
+  expect parts[0].width >= 240.0 and parts[0].height.is_near(parts[0].width, 0.1)
+}
+
+test "with a phone on its side, she can draw and launch without scrolling" {
+  (width, height) = each((844, 390), (568, 320))
+  tab = open_page()
+  tab.resize(width, height)
+  tab.tap("Draw your own island")
+  board = tab.bounding_box(css("#board"))
+  for (x, y) in [(150.0, 150.0), (450.0, 150.0), (450.0, 450.0), (150.0, 450.0)] {
+    tab.finger_down(css("#board"), x, y)
+    tab.finger_up()
+    expect_all_in_view(tab, width, height)
+    expect tab.bounding_box(css("#board")) == board
+  }
+
+  expect status(tab) == "5.56 million km², with 4 corners."
+  tab.tap("Launch")
+  expect facts(tab) == ["5.56 million km²", "4"]
+    and tab.attribute("Yours", "aria-pressed") == "true"
 }
