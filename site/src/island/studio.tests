@@ -267,3 +267,36 @@ test "with a phone on its side, she can draw and launch without scrolling" {
   expect facts(tab) == ["5.56 million km²", "4"]
     and tab.attribute("Yours", "aria-pressed") == "true"
 }
+
+// This has the longest advice that there is, once she has an island to replace.
+fn full_sketch() -> Text {
+  dots = List.filled_by(sketch.most_corners, i => {
+    if i < 300 { "\{\"x\":{2 * i},\"y\":0}" } else { "\{\"x\":{2 * (600 - i)},\"y\":600}" }
+  })
+
+  "\{\"dots\":[{dots.join(",")}]}"
+}
+
+test "in any window from 568×320 up, the dialog is all in view, whatever its advice" {
+  set_time_limit(240s)
+  width = each(568, 667, 844, 1366)
+  tab = open_studio()
+  click_corners(tab, small_square)
+  tab.click("Launch")
+  tab.click("Draw your own island")
+  heights = [320, 360, 390, 430, 500, 560, 600, 601, 700, 768]
+  boards = heights.map(height => {
+    tab.resize(width, height)
+    expect_all_in_view(tab, width, height)
+    tab.bounding_box(css("#board"))
+  })
+
+  tab.store(:local, "sketch", full_sketch())
+  expect status(tab)
+    .ends_with("There’s no room for more corners. It will replace your last island.")
+  for i, height in heights {
+    tab.resize(width, height)
+    expect_all_in_view(tab, width, height)
+    expect (height, tab.bounding_box(css("#board"))) == (height, boards[i])
+  }
+}
