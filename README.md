@@ -83,6 +83,7 @@ Page tests also read the figures and the drawn paths back, and compare them with
 - From 320 wide up, a card keeps room for its longest reading, so a short one leaves some blank. If a wider font or a freak figure needs more, the card grows.
 - A share that rounds to 10.0% reads "10%". "The copy" is in the list only while there is one.
 - A drawn island needs 3 to 600 corners and 100,000 km², and its coast can't cross itself. Small loops, such as a hand's overshoot, are cut off as it's drawn, unless they'd take over a quarter of its corners or a twentieth of its land.
+- In a window that's 600 pixels high or less, such as a phone on its side, the advice and the buttons are beside the drawing board. From 568×320 up, all of them are in view together.
 - One drawn island is kept, and the dialog says when a launch will replace it. Tabs share it and the sketch.
 - The string goes as a bird flies, over land too, and its ends stay within 85° of the equator and just short of the true 180°, whatever the middle is. One that passes close to a pole really does run along the top or the bottom of some maps.
 - When the middle puts a pin exactly on the maps' edge, it's drawn on the side that its string is on, so the string doesn't break there. A port's name is nudged inward at a map's side.

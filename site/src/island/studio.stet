@@ -50,13 +50,15 @@ view Easel() {
 
   <dialog.Dialog class="studio" aria-label="Draw an island" on.close={@is_open = false}>
     <h2>"Draw an island"</h2>
-    <Board
-      sketch={@drawing}
-      stroke={edit @stroke}
-      coast={@coast}
-      is_sound={@verdict.is_sound}
-      on.draw={redraw(value)}
-    />
+    <div class="board">
+      <Board
+        sketch={@drawing}
+        stroke={edit @stroke}
+        coast={@coast}
+        is_sound={@verdict.is_sound}
+        on.draw={redraw(value)}
+      />
+    </div>
     <p role="status">
       {@verdict.text}
       if @shown.is_full() { " There’s no room for more corners." }
