@@ -158,6 +158,43 @@ test "centering on a string that's halfway at a pole leaves the middle alone" {
   expect middle(tab) == "25° E"
 }
 
+const fates_over_pole: List<Text> = ["Bends", "Runs off the map", "Bends", "Bends", "Bends"]
+
+// The plate carrée's string is one stroke from pin to pin, and never strays outside their
+// meridians.
+fn expect_whole_between_pins(tab: BrowserTab) {
+  [string] = strokes(tab, "#string .plate_carree .string") else panic("it's broken")
+  (from, to) = (pin_on(tab, "plate_carree", :from), pin_on(tab, "plate_carree", :to))
+  expect string.first() == from and string.last() == to
+  expect string.all(point => min(from.0, to.0) <= point.0 <= max(from.0, to.0))
+}
+
+test "a string over the North Pole runs along the top between its pins, centered or not" {
+  tab = pins_slid_to((-90, 30), (90, 60))
+  expect length(tab) == "10,010 km"
+  expect tab.texts(css(".fate")) == fates_over_pole + ["Looks straight"]
+  expect_whole_between_pins(tab)
+  tab.click("Center on the string")
+  expect middle(tab) == "90° W" and tab.texts(css(".fate")) == fates_over_pole + ["Looks straight"]
+  expect_whole_between_pins(tab)
+  expect tab.has_text(css("#string .winkel_tripel .detail"), ": 13,450 km")
+}
+
+test "a string over the South Pole is whole with any middle, and either way round" {
+  (from, to) = each(((-120, -30), (60, -60)), ((60, -60), (-120, -30)))
+  tab = pins_slid_to(from, to)
+  for longitude in [0, -120, 60, 150, 180] {
+    slide_middle(tab, longitude)
+    expect length(tab) == "10,010 km" and tab.texts(css(".fate"))[..5] == fates_over_pole
+    expect_whole_between_pins(tab)
+  }
+}
+
+test "a string that misses the pole, and crosses the edge, still breaks" {
+  tab = pins_slid_to((-91, 60), (91, 60))
+  expect tab.texts(css(".fate"))[..5] == List<Text>.filled(5, "Breaks at the edge")
+}
+
 test "no way of moving a pin moves the middle" {
   tab = pins_slid_to((165, 50), (165, -30))
   tab.click("Center on the string")
