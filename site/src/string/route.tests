@@ -126,3 +126,73 @@ test "a string that passes 970 m from a pole has no halfway longitude, but one a
   expect Route { from, to: Place(139.8, latitude) }.halfway_longitude() is none
   expect Route { from, to: Place(139.78, latitude) }.halfway_longitude() == 50
 }
+
+// This goes by the pins' meridians alone, as they're printed, and traces nothing.
+fn goes_over_pole(route: Route) -> Bool {
+  (route.from.longitude.round() - route.to.longitude.round()).abs() == 180.0
+    and route.from.latitude != -route.to.latitude
+}
+
+fn crosses_edge(route: Route, middle: Middle) -> Bool {
+  from = sphere.wrap_degrees(route.from.longitude - F64(middle))
+  to = sphere.wrap_degrees(route.to.longitude - F64(middle))
+  if goes_over_pole(route) or from.abs() == 180.0 or to.abs() == 180.0 { return false }
+
+  // Between opposite places it sets off east.
+  if (to - from).abs() == 180.0 { from > 0.0 } else { (to - from).abs() > 180.0 }
+}
+
+fn slid_to(longitude: Int, latitude: Int) -> Place {
+  ports.within_bounds(Place(F64(longitude), F64(latitude)))
+}
+
+fn expect_break_just_at_edge(route: Route, middle: Middle) {
+  if route.string_km() < 1.0 { return }
+  is_cut = crosses_edge(route, middle)
+  expect (route, middle, route.fate_on(:plate_carree, middle) == :breaks) == (route, middle, is_cut)
+
+  frame = route.map_frame(middle)
+  traced = figure.line(frame.all_to_local(route.string()))
+  expect traced.lines.size == if is_cut { 2 } else { 1 }
+  if is_cut { return }
+  (from, to) = (frame.local_place(route.from).longitude, frame.local_place(route.to).longitude)
+  places = figure.places_along(traced.lines[0])
+  expect places.all(place => min(from, to) - 1e-5 <= place.longitude <= max(from, to) + 1e-5)
+  if goes_over_pole(route) {
+    pole = Place(0.0, 90.0.copysign(route.from.latitude + route.to.latitude))
+    expect places.any(place => place.km_to(pole) < 0.1) and traced.runs_off(:mercator)
+  }
+}
+
+test "any string breaks just when it crosses the edge, and else keeps between its pins" (
+  from: AnyPlace,
+  to: AnyPlace,
+  anywhere: Middle,
+) {
+  set_time_limit(120s)
+  across = opposite(from.longitude)
+  for longitude in [to.longitude, across - 1, across, across + 1] {
+    for latitude in [to.latitude, -from.latitude] {
+      route = Route {
+        from: slid_to(from.longitude, from.latitude),
+        to: slid_to(longitude, latitude),
+      }
+
+      for middle in [0, anywhere, from.longitude, across] {
+        expect_break_just_at_edge(route, middle)
+      }
+    }
+  }
+}
+
+test "a string over a pole is whole from every meridian, and with every middle" {
+  set_time_limit(120s)
+  (from, to) = each((30, 60), (-60, -30), (85, 85), (1, 0), (-85, 84))
+  for degrees in -180..=180 {
+    route = Route { from: slid_to(degrees, from), to: slid_to(opposite(degrees), to) }
+    for middle in [0, degrees, opposite(degrees)] { expect_break_just_at_edge(route, middle) }
+    for (start, end) in [(-90, 90), (0, 180), (-180, 0)] {
+      expect_break_just_at_edge(Route { from: slid_to(start, from), to: slid_to(end, to) }, degrees)
+    }
+  }
+}
