@@ -53,8 +53,11 @@ Two gaps are shared by all of these rules:
 - Proved of a line: splitting it loses nothing and adds nothing. It breaks only at the edge, and goes on from the same latitude on the other side.
 - Proved of a filled shape: its pieces have all of its coast, just once, and add only the cut along the edge. Each piece ends where it began. A coast that circles a pole is first closed by way of the pole that it comes nearer to.
 - Not proved: that the nearer pole is the one inside the coast. That needs a shape that's well within a hemisphere, and a test finds that the lands and the whole drawing board are.
-- Not proved: whether the string reads "Breaks at the edge" when it should. A string that goes right over a pole runs along the map's top or bottom, and the proofs let it go either way there. REVIEWS.md has a case where it goes the wrong way.
 - Only tested: that tracing visits every corner by shortest routes, that the ink falls inside the coast, and that the string joins its pins. Tests look for streaks or misplaced ink all through the story, in lifted lands at many places and turns, and in the lands and the grid at all 361 middles. An island's ink is within about 3% of its printed size from pole to pole.
+
+**A map says "Breaks at the edge" only when the string really crosses its edge.** A string that goes right over a pole runs unbroken along the top or the bottom, from one pin's meridian to the other's, whatever the middle. It still runs off Mercator.
+- Proved: only that a traced line is broken nowhere but at the edge, as above.
+- Only tested: which way the string is traced, and the reading. Both are compared with a model that goes by the pins' meridians, for generated strings, and for strings over each pole from every meridian and with every middle.
 
 **A map is described as preserving area or angles only when its projection does.** None of this is proved.
 - Only tested: the labels come from one table. The tests measure each projection at every 5°, and require a label exactly when the measurements bear it out. A picture that's partway between two maps has no label.
@@ -86,6 +89,7 @@ Page tests also read the figures and the drawn paths back, and compare them with
 - In a window that's 600 pixels high or less, such as a phone on its side, the advice and the buttons are beside the drawing board. From 568×320 up, all of them are in view together.
 - One drawn island is kept, and the dialog says when a launch will replace it. Tabs share it and the sketch.
 - The string goes as a bird flies, over land too, and its ends stay within 85° of the equator and just short of the true 180°, whatever the middle is. One that passes close to a pole really does run along the top or the bottom of some maps.
+- A string goes right over a pole if its pins' meridians are opposite to within 0.01°, and the pins aren't at opposite places. So one from "180°" to 0° counts.
 - When the middle puts a pin exactly on the maps' edge, it's drawn on the side that its string is on, so the string doesn't break there. A port's name is nudged inward at a map's side.
 - "Center on the string" moves the maps at once. Between opposite places it goes by the string that's drawn, which sets off east.
 - A press picks up the pin that looks nearest. A port catches a pin that's dragged near it, but not one that's moved by a slider.

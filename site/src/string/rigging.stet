@@ -12,7 +12,7 @@ import ./state
 // `ruled_on` is the map that the ruler lies on. The ends are named if there's a `name_size`.
 pub view Rigging(on: Surface, ruled_on: Projection, frame: Frame, name_size: F64? = none) {
   live ruler = figure.line(frame.all_to_local(state.current.ruler(ruled_on, state.middle)))
-  live string = figure.line(frame.all_to_local(state.current.string()))
+  live string = figure.line(frame.all_to_local(state.current.string(state.middle)))
   live harbors =
     Port.all.map(port => frame.local_place(port.place())).filter(place => on.shows(place))
 

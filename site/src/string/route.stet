@@ -17,8 +17,6 @@ pub fn Route.midpoint(self) -> Vector {
   sum / sum.length()
 }
 
-pub fn Route.string(self) -> List<Vector> { [@from.vector(), @midpoint(), @to.vector()] }
-
 // The longitude that's in the middle of the maps, in whole degrees.
 pub type Middle = Int where -180 <= it <= 180
 
@@ -40,6 +38,27 @@ pub fn Route.map_frame(self, middle: Middle) -> Frame {
   is_on_edge = [@from, @to].any(pin => exact.local_place(pin).longitude.abs() > 180.0 - hair / 2.0)
   if not is_on_edge { return exact }
   Frame.at(Place(F64(middle) + hair.copysign(exact.to_local(@midpoint()).x), 0.0))
+}
+
+// The pole that the string goes right over, as a latitude. A pin at "180°" stops just short of
+// that, so these tests leave a little room.
+fn Route.pole_on_way(self) -> F64? {
+  are_meridians_opposite = (@to.longitude - @from.longitude).abs().is_near(180.0, 0.01)
+
+  // Opposite places are on such meridians too, but their string sets off east.
+  heading = Frame.at(@from).to_local(@midpoint())
+  is_due_north_or_south = heading.x.abs() < heading.y.abs() * 0.002
+  if are_meridians_opposite and is_due_north_or_south { 90.0.copysign(heading.y) } else { none }
+}
+
+// The stops to trace the string through. A pole has no longitude to say which way round it to go,
+// so the string passes a hair from it, on the side that's between the pins on the maps.
+pub fn Route.string(self, middle: Middle) -> List<Vector> {
+  pole = @pole_on_way() else return [@from.vector(), @midpoint(), @to.vector()]
+  frame = @map_frame(middle)
+  between = (frame.local_place(@from).longitude + frame.local_place(@to).longitude) / 2.0
+  beside_pole = frame.to_world(Place(between, pole - hair.copysign(pole)).vector())
+  [@from.vector(), beside_pole, @to.vector()]
 }
 
 const ruler_steps = 200
@@ -74,7 +93,7 @@ const slightest_bow = 0.005
 
 pub fn Route.fate_on(self, map: Projection, middle: Middle) -> Fate {
   if @string_km() < 1.0 { return :straight }
-  traced = figure.line(@map_frame(middle).all_to_local(@string()))
+  traced = figure.line(@map_frame(middle).all_to_local(@string(middle)))
   if traced.is_split_on(map) { return :breaks }
   if traced.runs_off(map) { return :runs_off }
   if bow(traced, map) < slightest_bow { :straight } else { :bends }

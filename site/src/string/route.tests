@@ -44,7 +44,7 @@ test "a string to the same place, or to the opposite one, still has a middle" (f
   }
 
   expect Place.under(route.midpoint()).km_to(start).is_near(route.string_km() / 2.0, 0.001)
-  expect figure.line(route.string()).lines.size >= 1
+  expect figure.line(route.string(0)).lines.size >= 1
 }
 
 test "every port is on a coast" (port: Port) {
@@ -73,7 +73,7 @@ test "wherever the pins are dropped, the string and the ruler go from one to the
   set_time_limit(120s)
   route = Route { from: ports.moor(from.place()), to: ports.moor(to.place()) }
   for middle in [0, anywhere, opposite(from.longitude), opposite(to.longitude)] {
-    expect_drawn_between_pins(route, route.string(), map, middle)
+    expect_drawn_between_pins(route, route.string(middle), map, middle)
     expect_drawn_between_pins(route, route.ruler(map, middle), map, middle)
   }
 }
@@ -152,7 +152,7 @@ fn expect_break_just_at_edge(route: Route, middle: Middle) {
   expect (route, middle, route.fate_on(:plate_carree, middle) == :breaks) == (route, middle, is_cut)
 
   frame = route.map_frame(middle)
-  traced = figure.line(frame.all_to_local(route.string()))
+  traced = figure.line(frame.all_to_local(route.string(middle)))
   expect traced.lines.size == if is_cut { 2 } else { 1 }
   if is_cut { return }
   (from, to) = (frame.local_place(route.from).longitude, frame.local_place(route.to).longitude)
