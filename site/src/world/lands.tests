@@ -1,6 +1,7 @@
 import math
 import ../drawing/paths
 import ../geometry/figure
+import ../geometry/sphere { Frame }
 import ../pointing { is_inked, read_path }
 
 // This is Gall–Peters's ink as a browser would fill it, added up in thin upright strips. A loop
@@ -37,4 +38,43 @@ fn area_of(land: Land) -> F64 {
 
 test "Vespera's true area is what its ink covers" {
   expect (ink_of(:vespera) / area_of(:vespera)).is_near(1.0, 0.003)
+}
+
+test "every land's true area is what its ink covers" {
+  land = each(Land.all)
+  expect (ink_of(land) / area_of(land)).is_near(1.0, 0.0005)
+}
+
+type Spot = (F64, F64)
+
+fn side_of(a: Spot, b: Spot, c: Spot) -> F64 {
+  (b.0 - a.0) * (c.1 - a.1) - (b.1 - a.1) * (c.0 - a.0)
+}
+
+// Casts a coast onto a board that touches the globe at `frame`, where its sides are straight.
+fn cast(corners: [Vector], frame: Frame) -> List<Spot> {
+  frame.all_to_local(corners).map(local => (local.x / local.z, local.y / local.z))
+}
+
+test "no coast crosses or touches itself or another" {
+  all = Land.all.flat_map(coasts_of)
+  for own, coast in all {
+    for i, corner in coast {
+      frame = Frame.at(Place.under(corner))
+      [a, b] = cast([corner, coast[(i + 1) % coast.size]], frame) else panic("a side has two ends")
+      for index, other in all {
+        for j, start in other {
+          // No side is as much as 5° long, and neighbors share a corner.
+          is_neighbor = index == own and (j - i + 1).floor_mod(coast.size) <= 2
+          if is_neighbor or sphere.angle_between(corner, start).to_degrees() > 10.0 { continue }
+          [c, d] = cast([start, other[(j + 1) % other.size]], frame) else panic("it has two ends")
+          meet = side_of(a, b, c) * side_of(a, b, d) <= 0.0
+            and side_of(c, d, a) * side_of(c, d, b) <= 0.0
+          expect (Place.under(corner), meet) == (Place.under(corner), false)
+        }
+      }
+
+      expect sphere.angle_between(corner, coast[(i + 1) % coast.size]).to_degrees() < 5.0
+    }
+  }
 }
