@@ -59,6 +59,9 @@ Two gaps are shared by all of these rules:
 - Proved: only that a traced line is broken nowhere but at the edge, as above.
 - Only tested: which way the string is traced, and the reading. Both are compared with a model that goes by the pins' meridians, for generated strings, and for strings over each pole from every meridian and with every middle.
 
+**No coast of the world crosses itself or another, and a land's true area is the area that its ink covers.** None of this is proved.
+- Only tested: the world is fixed, so the tests try every side of every coast against the others. Each land's ink on Gall–Peters, filled as a browser fills it, is within 0.05% of its true area.
+
 **A map is described as preserving area or angles only when its projection does.** None of this is proved.
 - Only tested: the labels come from one table. The tests measure each projection at every 5°, and require a label exactly when the measurements bear it out. A picture that's partway between two maps has no label.
 - Only tested: each sentence of a map's chapter is read off the page and measured on that map, as is the ending's sentence about Mercator's angles. A new or reworded one fails until it's given a measurement in story/chapters.tests. Whether a measurement captures its sentence is left to whoever writes it, and the history isn't checked.

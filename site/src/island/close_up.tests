@@ -68,7 +68,7 @@ test "Vespera's isles stay on their own sides of it, all the way over the edge" 
     close = close_up_of(:vespera, Place(F64(longitude), 0.0), :plate_carree)
 
     // It's about 120° wide, and its isles are its two ends, at about 0° and 30° south.
-    expect 58.0 < close.reach.x.to_degrees() < 70.0
+    expect 57.5 < close.reach.x.to_degrees() < 69.5
     points = close.apparent.flat_map(piece => piece).sorted_by(point => point.x)
     expect 25.0 < (points[0].y - points[points.size - 1].y).to_degrees() < 40.0
   }

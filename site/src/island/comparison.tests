@@ -38,7 +38,7 @@ test "Hrimland looks as big beside Solmara as the story's bars say" {
   tab = lift("Hrimland")
   tab.type("Compare with", "Solmara")
   expect truly(tab) == "Truly 9.4% of Solmara"
-  expect shares(tab) == looks("28 95 9.4 9.4 18 5.8", "Solmara")
+  expect shares(tab) == looks("28 94 9.4 9.4 18 5.8", "Solmara")
   expect shares(tab) == tab.texts(css(".bar:last-child b")).map(bar => "Looks {bar} of Solmara")
 }
 
@@ -71,15 +71,15 @@ test "Hrimland shrinks when it's laid on Solmara, and swells again at home" {
   sail(tab, "Lay it on top")
   expect_hrimland_on_solmara(tab)
   sail(tab, "Home")
-  expect shares(tab) == looks("28 95 9.4 9.4 18 5.8", "Solmara") and growths(tab)[1] == "×11.2"
+  expect shares(tab) == looks("28 94 9.4 9.4 18 5.8", "Solmara") and growths(tab)[1] == "×11.2"
 }
 
 test "Solmara covers the North Pole when it's laid on Hrimland" {
   tab = lift("Solmara")
   tab.type("Compare with", "Hrimland")
   sail(tab, "Lay it on top")
-  expect truly(tab) == "Truly 1,067% of Hrimland" and growths(tab)[1] == "×∞"
-  expect shares(tab) == looks("962 - 1,067 1,067 939 1,113", "Hrimland")
+  expect truly(tab) == "Truly 1,069% of Hrimland" and growths(tab)[1] == "×∞"
+  expect shares(tab) == looks("962 - 1,069 1,069 940 1,114", "Hrimland")
   expect strokes(tab, "#island .mercator .handle ~ .compared")
     == strokes(tab, "#island .mercator .hrimland + .coast")
 }
@@ -142,7 +142,7 @@ test "the story's button lifts Hrimland and sails it to Solmara, whatever she wa
   tab = lift("Star")
   tab.type("Turn", "50")
   for button in ["Leave a copy", "Home", "Lay Hrimland on Solmara"] { tab.click(button) }
-  expect position(tab) == "71° N, 51° E" and shares(tab)[1] == "Looks 95% of Solmara"
+  expect position(tab) == "71° N, 51° E" and shares(tab)[1] == "Looks 94% of Solmara"
   wait(3s)
   expect position(tab) != "71° N, 51° E" and position(tab) != "0°, 51° E"
   wait(3s)
@@ -176,7 +176,7 @@ test "the keys alone can lift, turn, compare and lay on top" {
   tab.press_in("Compare with", "down")
   for key in ["tab", "tab", "enter"] { tab.press(key) }
   expect position(tab) == "71° N, 51° E" and turn(tab) == "−1°"
-  expect truly(tab) == "Truly 1,067% of Hrimland"
+  expect truly(tab) == "Truly 1,069% of Hrimland"
 }
 
 test "a finger can take a land by a spot that's under the other's outline" {

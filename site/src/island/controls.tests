@@ -37,9 +37,9 @@ test "each land is lifted where it lies, with its isles" {
   tab = open_page()
   for (land, area, corners, place) in [
     ("Hrimland", "4.74", "128", "71° N, 51° E"),
-    ("Solmara", "50.6", "372", "0°, 51° E"),
+    ("Solmara", "50.7", "372", "0°, 51° E"),
     ("Norvane", "29.6", "272", "49° N, 122° W"),
-    ("Vespera", "28.8", "296", "26° S, 93° W"),
+    ("Vespera", "29.0", "296", "26° S, 94° W"),
     ("Ombria", "23.5", "246", "2° S, 141° E"),
     ("Farsouth", "8.91", "178", "85° S, 32° E"),
   ] {
@@ -79,14 +79,14 @@ test "Vespera on the North Pole covers that one, and not the South" {
   tab = lift("Vespera")
   slide_to(tab, 90, 0)
   expect is_inked(ink(tab), (1.0, 1.56)) and not is_inked(ink(tab), (1.0, -1.56))
-  expect growths(tab) == ["×3.93", "×∞", "×1.00", "×1.00", "×1.71", "×1.03"]
+  expect growths(tab) == ["×3.91", "×∞", "×1.00", "×1.00", "×1.71", "×1.03"]
 }
 
 test "a land can be dragged by its isle, and its original stays" {
   tab = lift("Vespera")
   original = strokes(tab, "#island .mercator .vespera")
   drag_on(tab, "island", :mercator, (-157, -12), (20, 10))
-  expect has_isle_near(tab, 10.0, 20.0) and facts(tab) == ["28.8 million km²", "296"]
+  expect has_isle_near(tab, 10.0, 20.0) and facts(tab) == ["29.0 million km²", "296"]
   expect strokes(tab, "#island .mercator .vespera") == original
 }
 

@@ -47,7 +47,7 @@ pub fn Outline.new(dots: [Dot]) -> Outline {
   Outline { coasts: [frame.all_to_local(corners)], area }
 }
 
-// A land's coasts are taken as they are, knots and all, since the board's limits don't apply.
+// A land's coasts are taken as they are, since the board's limits don't apply.
 pub fn Outline.lifted(coasts: [List<Vector>]) -> Outline {
   require coasts.size >= 1, coasts.all(coast => coast.size >= 3)
 

@@ -53,7 +53,7 @@ test "a land is inked inside its coasts all the way from pole to pole" {
   }
 }
 
-// The pole then falls on the coast, in its knots, and just either side of it.
+// The pole then falls on the coast, in its narrows, and just either side of it.
 test "a land takes the right amount of ink with any of its corners at a pole" {
   set_time_limit(120s)
   shape = lifted(each(Land.all))

@@ -28,7 +28,7 @@ test "scrolling unrolls the globe into each map, which is labeled only once it h
 test "Hrimland's share is true on just the maps that keep areas" {
   shares = open_tab("/").texts(css(".bar b")).chunks(2).map(pair => pair.join(" to "))
   expect shares
-    == ["9.4% to 28%", "9.4% to 95%", "9.4% to 9.4%", "9.4% to 9.4%", "9.4% to 18%", "9.4% to 5.8%"]
+    == ["9.4% to 28%", "9.4% to 94%", "9.4% to 9.4%", "9.4% to 9.4%", "9.4% to 18%", "9.4% to 5.8%"]
 }
 
 test "a link to a chapter opens on its map" {

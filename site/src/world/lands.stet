@@ -64,7 +64,7 @@ fn Land.headlands(self) -> List<List<(Int, Int)>> {
 pub data Coast { land: Land, corners: List<Vector> }
 
 // The seed is fixed, so that every reader sees the same world.
-pub fn coasts() -> List<Coast> {
+fn rough_coasts() -> List<Coast> {
   var rng = random.new(1569), found = List<Coast>()
   for land in Land.all {
     for headlands in land.headlands() {
@@ -79,7 +79,7 @@ pub fn coasts() -> List<Coast> {
 
 // The corners of the mainland, and then those of each isle.
 pub fn coasts_of(land: Land) -> List<List<Vector>> {
-  coasts().filter(coast => coast.land == land).map(coast => coast.corners)
+  rough_coasts().filter(coast => coast.land == land).map(coast => untied(coast.corners))
 }
 
 // Detail that's finer than this would be too small to see.
@@ -98,3 +98,36 @@ fn roughened(corners: [Vector], edit rng: random.Rng) -> List<Vector> {
 
   rough
 }
+
+// Roughening can twist a narrow headland over itself. Going round the loop the other way unties it
+// and moves no corner. It also shortens the coast, so the knots have to run out.
+fn untied(take corners: List<Vector>) -> List<Vector> {
+  size = corners.size
+  while first_knot(corners) is some((earlier, later)) {
+    is_loop_between = (later - earlier) * 2 < size
+    (first, last) = if is_loop_between { (earlier + 1, later) } else { (later + 1, earlier + size) }
+    for i in 0..(last - first + 1) / 2 { corners.swap((first + i) % size, (last - i) % size) }
+  }
+
+  corners
+}
+
+// Two sides that cross, by the corners that they start from. A coast is within one hemisphere, so
+// it's enough that each has its ends on both sides of the other's great circle.
+fn first_knot(corners: [Vector]) -> (Int, Int)? {
+  for later in 2..corners.size {
+    next = (later + 1) % corners.size
+    (c, d) = (corners[later], corners[next])
+    axis = c.cross(d)
+    for earlier in 0..later - 1 {
+      (a, b) = (corners[earlier], corners[earlier + 1])
+      if earlier != next and straddles(axis, a, b) and straddles(a.cross(b), c, d) {
+        return (earlier, later)
+      }
+    }
+  }
+
+  none
+}
+
+fn straddles(axis: Vector, a: Vector, b: Vector) -> Bool { axis.dot(a) * axis.dot(b) < 0.0 }

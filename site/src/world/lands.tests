@@ -4,6 +4,10 @@ import ../geometry/figure
 import ../geometry/sphere { Frame }
 import ../pointing { is_inked, read_path }
 
+pub fn coasts() -> List<Coast> {
+  Land.all.flat_map(land => coasts_of(land).map(corners => Coast { land, corners }))
+}
+
 // This is Gall–Peters's ink as a browser would fill it, added up in thin upright strips. A loop
 // counts once here, whichever way round it goes.
 fn ink_of(land: Land) -> F64 {
@@ -77,4 +81,22 @@ test "no coast crosses or touches itself or another" {
       expect sphere.angle_between(corner, coast[(i + 1) % coast.size]).to_degrees() < 5.0
     }
   }
+}
+
+test "untying moves no corner, and changes only the sides at a knot" {
+  rough = rough_coasts()
+  new_sides = coasts().map(coast => {
+    was = rough.first_where(other => other.corners.has(coast.corners[0]))?.corners
+      else panic("it's new")
+    expect coast.corners.size == was.size and was.all(corner => coast.corners.has(corner))
+    places = coast.corners.map(corner => was.find(corner) else panic("it's new"))
+    steps =
+      List.filled_by(was.size, i => (places[(i + 1) % was.size] - places[i]).floor_mod(was.size))
+
+    // Most of the coast goes the way that it went.
+    expect steps.count(step => step == 1) * 4 > was.size * 3
+    steps.count(step => step != 1 and step != was.size - 1)
+  })
+
+  expect new_sides == [0, 0, 2, 3, 2, 0, 0, 0, 0, 0]
 }
