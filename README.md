@@ -68,6 +68,14 @@ Two gaps are shared by all of these rules:
 
 Page tests also read the figures and the drawn paths back, and compare them with answers that were worked out separately.
 
+## Known limits
+
+- On a tablet, a pin or an island near a small map's top right corner can take a tap that's meant for "Enlarge".
+- A pin at "180°" keeps the side that its slider was at.
+- Exactly opposite pins may both be hidden on the globe.
+- A very long ruler can be about 15 km out.
+- Undo doesn't outlast a reload, though the advice may suggest it.
+
 ## What the owner has settled
 
 - One saved drawing is enough.
