@@ -19,8 +19,10 @@ pub fn scroll_chapters(tab: BrowserTab, count: F64) {
 }
 
 pub fn holds(outer: BoundingBox, inner: BoundingBox) -> Bool {
-  inner.x >= outer.x and inner.x + inner.width <= outer.x + outer.width
-    and inner.y >= outer.y and inner.y + inner.height <= outer.y + outer.height
+  inner.x >= outer.x
+    and inner.x + inner.width <= outer.x + outer.width
+    and inner.y >= outer.y
+    and inner.y + inner.height <= outer.y + outer.height
 }
 
 pub fn pad_of(bench: Str, map: Projection) -> Text { css("#{bench} .{map.name} .pad") }

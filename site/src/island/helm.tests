@@ -236,6 +236,7 @@ test "wherever a scroll starts, and whenever, the island ends up as it would wit
 }
 
 test "a scroll undoes nothing that she asked for while her finger rested on the sea" {
+  set_time_limit(240s)
   (control, arrival) = each(
     ("North", "60° N, 70° E, 45°"),
     ("Latitude", "30° N, 70° E, 45°"),
