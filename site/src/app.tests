@@ -1,5 +1,5 @@
 import test_tabs { BrowserTab, css, open_tab, wait }
-import ./pointing { holds, open_page }
+import ./testing/browser { holds, open_page }
 
 with test_tabs
 

@@ -1,8 +1,8 @@
 import math { pi }
 import ../island/outline { Outline }
-import ../pointing { is_inked }
+import ../testing/drawn { is_inked }
+import ../testing/samples { AnyPlace }
 import ../world/lands
-import ./samples { AnyPlace }
 
 const fine = seam.degree / 4
 

@@ -1,4 +1,4 @@
-import ./samples { AnyPlace }
+import ../testing/samples { AnyPlace }
 
 fn Projection.area_scale(self, place: Place) -> F64 {
   (east, north) = @ground_steps(place)

@@ -1,4 +1,4 @@
-import ./samples { AnyPlace }
+import ../testing/samples { AnyPlace }
 
 fn at(longitude: Int, latitude: Int) -> Mark {
   Mark { east: longitude * degree, north: latitude * degree }

@@ -1,5 +1,5 @@
 import math { pi }
-import ./samples { AnyPlace }
+import ../testing/samples { AnyPlace }
 
 test "the equator is a quarter of the way round from a pole" {
   expect Place(25.0, 0.0).km_to(Place(0.0, 90.0)).is_near(10_007.5, 0.1)

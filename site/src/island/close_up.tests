@@ -1,6 +1,7 @@
+import math
 import ../drawing/paths
 import ../geometry/sphere { Place }
-import ../pointing { inked_area, longest_jump, longest_side, read_path }
+import ../testing/drawn { inked_area, inked_length, longest_side, read_path }
 import ../world/lands { Land }
 import ./outline { Coordinate, Outline }
 import ./ready_made
@@ -11,12 +12,7 @@ const tolerance = 0.03
 
 // A path has whole numbers, so its outline can be half a unit out all the way round.
 fn rounding_of(shapes: [List<(F64, F64)>]) -> F64 {
-  var length = 0.0
-  for shape in shapes {
-    for i in 1..shape.size { length += longest_jump(shape[i - 1..i + 1]) }
-  }
-
-  length * 0.5 / 10_000.0
+  math.sum_of(shapes, shape => inked_length(shape)) * 0.5 / 10_000.0
 }
 
 fn expect_true_sizes(subject: Island) {

@@ -1,6 +1,6 @@
 import test_tabs { BrowserTab, css, wait }
 import ../geometry/projection { Projection }
-import ../pointing { drag_on, pad_of, spot, strokes }
+import ../testing/browser { drag_on, pad_of, spot, strokes }
 import ./controls { growths, ink, lift, position, turn }
 
 with test_tabs

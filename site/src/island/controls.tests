@@ -1,7 +1,7 @@
 import test_tabs { BrowserTab, css, wait }
 import ../geometry/projection { Projection }
-import ../pointing { drag_on, is_inked, longest_jump, longest_side, middle_of, open_page, pad_of }
-import ../pointing { point_to, spot, strokes }
+import ../testing/browser { drag_on, open_page, pad_of, point_to, spot, strokes }
+import ../testing/drawn { is_inked, longest_jump, longest_side, middle_of }
 
 with test_tabs
 

@@ -1,5 +1,6 @@
 import test_tabs { BrowserTab, css, wait }
-import ../pointing { drag_on, inked_area, longest_jump, open_page, pad_of, point_to, spot, strokes }
+import ../testing/browser { drag_on, open_page, pad_of, point_to, spot, strokes }
+import ../testing/drawn { inked_area, longest_jump }
 
 with test_tabs
 

@@ -1,6 +1,7 @@
 import test_tabs { BrowserTab, css, wait }
 import ../geometry/projection { Projection }
-import ../pointing { drag_on, inked_area, open_page, pad_of, spot, strokes }
+import ../testing/browser { drag_on, open_page, pad_of, spot, strokes }
+import ../testing/drawn { inked_area }
 import ./controls { growths, lift, slide_to, turn }
 
 with test_tabs

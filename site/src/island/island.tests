@@ -1,5 +1,5 @@
 import math
-import ../geometry/samples { AnyPlace, AnyTurn }
+import ../testing/samples { AnyPlace, AnyTurn }
 import ../world/lands { Land }
 import ./ready_made { ReadyMade }
 

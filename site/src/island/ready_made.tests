@@ -1,9 +1,9 @@
 import math
 import ../drawing/paths
 import ../geometry/figure
-import ../geometry/samples { AnyPlace, AnyTurn }
 import ../geometry/sphere { Frame, Place, Vector }
-import ../pointing { is_inked, longest_side, read_path }
+import ../testing/drawn { cast, is_inked, longest_side, read_path }
+import ../testing/samples { AnyPlace, AnyTurn }
 import ./island { Island }
 
 test "a lifted land lies on its original, corner for corner" {
@@ -16,9 +16,6 @@ test "a lifted land lies on its original, corner for corner" {
     for j, corner in coast { expect (corner - originals[i].corners[j]).length() < 1e-12 }
   }
 }
-
-// Casts the near side of the globe onto a board, where a coast's sides are straight.
-fn cast(local: Vector) -> (F64, F64) { (local.x / local.z, local.y / local.z) }
 
 fn expect_ink_inside(subject: Island) {
   (coasts, frame) = (subject.coasts(), Frame.at(subject.center))

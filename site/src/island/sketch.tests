@@ -1,5 +1,5 @@
 import random
-import ../pointing { is_inked }
+import ../testing/drawn { is_inked }
 import ./outline { Flaw, Outline }
 
 fn sketch_of(dots: [Dot]) -> Sketch {

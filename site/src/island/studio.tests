@@ -1,6 +1,6 @@
 import random
 import test_tabs { BoundingBox, BrowserTab, css }
-import ../pointing { drag_on, holds, open_page }
+import ../testing/browser { drag_on, holds, open_page }
 
 with test_tabs
 

@@ -1,4 +1,4 @@
-import ../geometry/samples { AnyPlace }
+import ../testing/samples { AnyPlace }
 import ../world/lands { Land }
 import ./outline { Dot, Outline }
 import ./ready_made { ReadyMade }

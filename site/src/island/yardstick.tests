@@ -1,4 +1,4 @@
-import ../geometry/samples { AnyPlace, AnyTurn }
+import ../testing/samples { AnyPlace, AnyTurn }
 import ./ready_made
 
 test "the share that a map keeping areas prints is also the one that's measured on it" (

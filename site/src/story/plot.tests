@@ -1,4 +1,4 @@
-import ../geometry/samples { AnyPlace }
+import ../testing/samples { AnyPlace }
 
 test "the story rests on each map in turn, and stays on the last" {
   for i, map in Projection.all {

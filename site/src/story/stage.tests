@@ -2,11 +2,10 @@
 // where there's no land, which can be made of short ones.
 import test_tabs { css }
 import ../geometry/figure
-import ../geometry/samples { AnyPlace }
 import ../geometry/sphere { Frame, Vector }
-import ../pointing {
-  is_inked, longest_jump, longest_side, open_page, read_path, scroll_chapters, strokes,
-}
+import ../testing/browser { open_page, scroll_chapters, strokes }
+import ../testing/drawn { cast, is_inked, longest_jump, longest_side, read_path }
+import ../testing/samples { AnyPlace }
 import ../world/lands { Coast }
 
 // In radii of the globe, so the narrowest picture is 2 wide. The longest fair stride is 3° of a
@@ -38,8 +37,6 @@ fn probes_of(coast: Coast) -> List<Probe> {
 
   probes
 }
-
-fn cast(local: Vector) -> (F64, F64) { (local.x / local.z, local.y / local.z) }
 
 fn is_inked_at(shapes: [List<(F64, F64)>], on: Surface, place: Place) -> Bool {
   point = on.point(place)

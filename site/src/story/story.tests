@@ -1,5 +1,6 @@
 import test_tabs { BrowserTab, css, open_blank_tab, open_tab, wait }
-import ../pointing { inked_area, open_page, scroll_chapters, strokes }
+import ../testing/browser { open_page, scroll_chapters, strokes }
+import ../testing/drawn { inked_area }
 
 with test_tabs
 

@@ -2,8 +2,8 @@
 import math
 import test_tabs { BrowserTab, css, wait }
 import ../geometry/projection { Projection }
-import ../pointing { drag_on, inked_area, longest_jump, longest_side, open_page, pad_of, spot }
-import ../pointing { strokes }
+import ../testing/browser { drag_on, open_page, pad_of, spot, strokes }
+import ../testing/drawn { inked_area, inked_length, longest_side }
 import ../world/lands { Land }
 import ./experiment { ends, length, loose_ends, pins_slid_to, ruler_bow }
 
@@ -264,12 +264,6 @@ test "the experiment fits a laptop's window, even with the pins' sliders open" {
   tab.click(css("nav a", text: "Stretch a string"))
   boxes = tab.bounding_boxes(css("#string :is(h2, .map, .globe), .middle :is(input, button)"))
   expect boxes.count(box => box.y >= 0.0 and box.y + box.height <= 768.0) == 10
-}
-
-fn inked_length(stroke: [(F64, F64)]) -> F64 {
-  var total = 0.0
-  for i in 1..stroke.size { total += longest_jump(stroke[i - 1..i + 1]) }
-  total
 }
 
 // Headlands and meridians are at whole degrees, so some middle puts each exactly on the edge.

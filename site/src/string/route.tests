@@ -1,6 +1,6 @@
 import ../drawing/paths
-import ../geometry/samples { AnyPlace }
-import ../pointing { longest_jump, read_path }
+import ../testing/drawn { longest_jump, read_path }
+import ../testing/samples { AnyPlace }
 import ../world/lands
 import ./ports { Port }
 

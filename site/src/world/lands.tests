@@ -2,7 +2,7 @@ import math
 import ../drawing/paths
 import ../geometry/figure
 import ../geometry/sphere { Frame }
-import ../pointing { is_inked, read_path }
+import ../testing/drawn { cast, is_inked, read_path }
 
 pub fn coasts() -> List<Coast> {
   Land.all.flat_map(land => coasts_of(land).map(corners => Coast { land, corners }))
@@ -55,9 +55,9 @@ fn side_of(a: Spot, b: Spot, c: Spot) -> F64 {
   (b.0 - a.0) * (c.1 - a.1) - (b.1 - a.1) * (c.0 - a.0)
 }
 
-// Casts a coast onto a board that touches the globe at `frame`, where its sides are straight.
-fn cast(corners: [Vector], frame: Frame) -> List<Spot> {
-  frame.all_to_local(corners).map(local => (local.x / local.z, local.y / local.z))
+// The side that starts at this corner, on a board that touches the globe at `frame`.
+fn side_on_board(coast: [Vector], start: Int, frame: Frame) -> (Spot, Spot) {
+  (cast(frame.to_local(coast[start])), cast(frame.to_local(coast[(start + 1) % coast.size])))
 }
 
 test "no coast crosses or touches itself or another" {
@@ -65,13 +65,13 @@ test "no coast crosses or touches itself or another" {
   for own, coast in all {
     for i, corner in coast {
       frame = Frame.at(Place.under(corner))
-      [a, b] = cast([corner, coast[(i + 1) % coast.size]], frame) else panic("a side has two ends")
+      (a, b) = side_on_board(coast, i, frame)
       for index, other in all {
         for j, start in other {
           // No side is as much as 5° long, and neighbors share a corner.
           is_neighbor = index == own and (j - i + 1).floor_mod(coast.size) <= 2
           if is_neighbor or sphere.angle_between(corner, start).to_degrees() > 10.0 { continue }
-          [c, d] = cast([start, other[(j + 1) % other.size]], frame) else panic("it has two ends")
+          (c, d) = side_on_board(other, j, frame)
           meet = side_of(a, b, c) * side_of(a, b, d) <= 0.0
             and side_of(c, d, a) * side_of(c, d, b) <= 0.0
           expect (Place.under(corner), meet) == (Place.under(corner), false)

@@ -1,52 +1,7 @@
-// Helpers for page tests that point at maps and read their drawings back.
-import test_tabs { BoundingBox, BrowserTab, css, open_tab, wait }
-import vectors { vec2 }
-import ./drawing/bounds { Bounds }
-import ./drawing/paths
-import ./geometry/projection { Projection }
-import ./geometry/sphere { Place }
-
-// Opens the page, and stops the globe so that waiting is cheap.
-pub fn open_page() -> BrowserTab {
-  tab = open_tab("/")
-  tab.click(css("#stage"))
-  tab
-}
-
-pub fn scroll_chapters(tab: BrowserTab, count: F64) {
-  tab.scroll_by(css("#stage"), 0.0, count * tab.bounding_box(css("#globe")).height)
-  wait(50ms)
-}
-
-pub fn holds(outer: BoundingBox, inner: BoundingBox) -> Bool {
-  inner.x >= outer.x
-    and inner.x + inner.width <= outer.x + outer.width
-    and inner.y >= outer.y
-    and inner.y + inner.height <= outer.y + outer.height
-}
-
-pub fn pad_of(bench: Str, map: Projection) -> Text { css("#{bench} .{map.name} .pad") }
-
-pub fn spot(map: Projection, longitude: Int, latitude: Int) -> (F64, F64) {
-  point = map.point(Place(F64(longitude), F64(latitude)))
-  (F64(paths.across(point)), F64(paths.down(point)))
-}
-
-pub fn point_to(tab: BrowserTab, bench: Str, map: Projection, place: (Int, Int)) {
-  (x, y) = spot(map, place.0, place.1)
-  tab.point_at(pad_of(bench, map), x, y)
-}
-
-pub fn drag_on(tab: BrowserTab, bench: Str, map: Projection, from: (Int, Int), to: (Int, Int)) {
-  point_to(tab, bench, map, from)
-  tab.pointer_down()
-  point_to(tab, bench, map, to)
-  tab.pointer_up()
-}
-
-pub fn strokes(tab: BrowserTab, selector: Str) -> List<List<(F64, F64)>> {
-  read_path(tab.attribute(css(selector), "d") else panic("it isn't a path"))
-}
+// Helpers that read a drawn path back and measure it, with or without a browser.
+import vectors { Vec3, vec2 }
+import ../drawing/bounds { Bounds }
+import ../geometry/sphere { Place }
 
 // Each unbroken stroke of a path, in radii of the globe and with y pointing up.
 pub fn read_path(path: Str) -> List<List<(F64, F64)>> {
@@ -69,6 +24,12 @@ pub fn longest_jump(stroke: [(F64, F64)]) -> F64 {
 
 // The same for a filled shape, counting the side that a browser closes it with.
 pub fn longest_side(shape: [(F64, F64)]) -> F64 { longest_jump(shape + [shape[0]]) }
+
+pub fn inked_length(stroke: [(F64, F64)]) -> F64 {
+  var total = 0.0
+  for i in 1..stroke.size { total += longest_jump(stroke[i - 1..i + 1]) }
+  total
+}
 
 pub fn inked_area(shapes: [List<(F64, F64)>]) -> F64 {
   var twice = 0.0
@@ -103,3 +64,8 @@ pub fn middle_of(shape: [(F64, F64)]) -> Place {
   box = Bounds.around(shape.map(((x, y)) => vec2(x, y)))
   Place(box.center().x.to_degrees(), box.center().y.to_degrees())
 }
+
+// Casts the near side of the globe onto a board that touches it at 0°, 0°, where a coast's sides
+// are straight. The page's drawing is checked against this, so it must call none of the page's
+// code.
+pub fn cast(local: Vec3<F64>) -> (F64, F64) { (local.x / local.z, local.y / local.z) }

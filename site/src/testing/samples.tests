@@ -1,5 +1,5 @@
 // Inputs for generated tests. Their ranges include both poles and both sides of the map's edge.
-import ./sphere { Place }
+import ../geometry/sphere { Place }
 
 pub type Longitude = Int where -180 <= it <= 180
 pub type Latitude = Int where -90 <= it <= 90
