@@ -1,7 +1,7 @@
 import test_tabs { BrowserTab, css, wait }
 import ../geometry/projection { Projection }
 import ../testing/browser { drag_on, pad_of, spot, strokes }
-import ./controls { growths, ink, lift, position, turn }
+import ../testing/island_page { growths, ink, open_for_sailing, open_with, position, turn }
 
 with test_tabs
 
@@ -17,7 +17,7 @@ fn looks(percents: Str, other: Str) -> List<Text> {
 }
 
 test "each land is all of its own original, but for Farsouth on Mercator" {
-  tab = lift("Cat")
+  tab = open_for_sailing()
   expect truly(tab) == "" and shares(tab) == [] and tab.value("Compare with") == "nothing"
   for land in Land.all {
     tab.click(land.title)
@@ -29,13 +29,13 @@ test "each land is all of its own original, but for Farsouth on Mercator" {
 }
 
 test "Mercator can't compare an ordinary island with an endless land" {
-  tab = lift("Hrimland")
+  tab = open_with("Hrimland")
   tab.type("Compare with", "Farsouth")
   expect growths(tab)[1] == "×11.2" and shares(tab)[1] == "Can't be compared here"
 }
 
 test "Hrimland looks as big beside Solmara as the story's bars say" {
-  tab = lift("Hrimland")
+  tab = open_with("Hrimland")
   tab.type("Compare with", "Solmara")
   expect truly(tab) == "Truly 9.4% of Solmara"
   expect shares(tab) == looks("28 94 9.4 9.4 18 5.8", "Solmara")
@@ -43,7 +43,7 @@ test "Hrimland looks as big beside Solmara as the story's bars say" {
 }
 
 test "the land is outlined over the island on the globe and the six maps, and nowhere else" {
-  tab = lift("Solmara")
+  tab = open_with("Solmara")
   tab.type("Compare with", "Solmara")
   wait(1s)
   expect tab.count(css(".compared")) == 7 and tab.count(css("#island .handle ~ .compared")) == 7
@@ -65,7 +65,7 @@ fn expect_hrimland_on_solmara(tab: BrowserTab) {
 }
 
 test "Hrimland shrinks when it's laid on Solmara, and swells again at home" {
-  tab = lift("Hrimland")
+  tab = open_with("Hrimland")
   expect tab.is_disabled("Lay it on top")
   tab.type("Compare with", "Solmara")
   sail(tab, "Lay it on top")
@@ -75,7 +75,7 @@ test "Hrimland shrinks when it's laid on Solmara, and swells again at home" {
 }
 
 test "Solmara covers the North Pole when it's laid on Hrimland" {
-  tab = lift("Solmara")
+  tab = open_with("Solmara")
   tab.type("Compare with", "Hrimland")
   sail(tab, "Lay it on top")
   expect truly(tab) == "Truly 1,069% of Hrimland" and growths(tab)[1] == "×∞"
@@ -85,7 +85,7 @@ test "Solmara covers the North Pole when it's laid on Hrimland" {
 }
 
 test "a copy stays as the island sails off or is replaced, and goes when Nothing is picked" {
-  tab = lift("Square")
+  tab = open_with("Square")
   square = ink(tab)
   tab.click("Leave a copy")
   expect tab.value("Compare with") == "copy" and tab.count(css(".copy")) == 7
@@ -102,7 +102,7 @@ test "a copy stays as the island sails off or is replaced, and goes when Nothing
 }
 
 test "a second copy replaces the first, turn and all, and a land replaces that" {
-  tab = lift("Cat")
+  tab = open_for_sailing()
   tab.click("Leave a copy")
   tab.click("Ombria")
   tab.type("Turn", "60")
@@ -120,7 +120,7 @@ fn what_lies_still(tab: BrowserTab) -> List<Text?> {
 
 test "no kind of move changes the copy, the lands, or the share that's true" {
   set_time_limit(120s)
-  tab = lift("Square")
+  tab = open_with("Square")
   tab.click("Leave a copy")
   tab.click("Hrimland")
   before = what_lies_still(tab)
@@ -139,7 +139,7 @@ test "no kind of move changes the copy, the lands, or the share that's true" {
 }
 
 test "the story's button lifts Hrimland and sails it to Solmara, whatever she was doing" {
-  tab = lift("Star")
+  tab = open_with("Star")
   tab.type("Turn", "50")
   for button in ["Leave a copy", "Home", "Lay Hrimland on Solmara"] { tab.click(button) }
   expect position(tab) == "71° N, 51° E" and shares(tab)[1] == "Looks 94% of Solmara"
@@ -151,7 +151,7 @@ test "the story's button lifts Hrimland and sails it to Solmara, whatever she wa
 }
 
 test "with less motion, the story's button arrives at once" {
-  tab = lift("Cat")
+  tab = open_for_sailing()
   tab.set_reduced_motion(true)
   tab.click(css(".story button"))
   expect_hrimland_on_solmara(tab)
@@ -159,7 +159,7 @@ test "with less motion, the story's button arrives at once" {
 
 test "the story's button brings the large map into view, and takes the keys along" {
   (width, height) = each((1366, 768), (390, 700), (820, 1180))
-  tab = lift("Cat")
+  tab = open_for_sailing()
   tab.resize(width, height)
   tab.press_in(css("#mercator button"), "enter")
   wait(250ms)
@@ -169,7 +169,7 @@ test "the story's button brings the large map into view, and takes the keys alon
 }
 
 test "the keys alone can lift, turn, compare and lay on top" {
-  tab = lift("Cat")
+  tab = open_for_sailing()
   tab.set_reduced_motion(true)
   tab.press_in("Solmara", "enter")
   tab.press_in("Turn", "left")
@@ -180,7 +180,7 @@ test "the keys alone can lift, turn, compare and lay on top" {
 }
 
 test "a finger can take a land by a spot that's under the other's outline" {
-  tab = lift("Cat")
+  tab = open_for_sailing()
   tab.resize(390, 800)
   for button in ["Square", "Leave a copy", "Solmara", "Lay it on top"] { tab.tap(button) }
   wait(6s)
@@ -195,7 +195,7 @@ test "a finger can take a land by a spot that's under the other's outline" {
 }
 
 test "the name of the land that's compared with is over the island, on whichever map is large" {
-  tab = lift("Solmara")
+  tab = open_with("Solmara")
   (names, on_top) = (css("#island text"), css("#island .large .compared ~ text.haloed"))
   name = css("#island text", text: "Hrimland")
   was_at = (tab.attribute(name, "x"), tab.attribute(name, "y"))
@@ -210,7 +210,7 @@ test "the name of the land that's compared with is over the island, on whichever
 }
 
 test "a finger can take a land by a spot that's under the other's name" {
-  tab = lift("Solmara")
+  tab = open_with("Solmara")
   tab.resize(390, 800)
   tab.type("Compare with", "Solmara")
   (pad, from, to) = (pad_of("island", :mercator), spot(:mercator, 51, 17), spot(:mercator, 51, 57))

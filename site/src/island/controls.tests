@@ -2,32 +2,11 @@ import test_tabs { BrowserTab, css, wait }
 import ../geometry/projection { Projection }
 import ../testing/browser { drag_on, open_page, pad_of, point_to, spot, strokes }
 import ../testing/drawn { is_inked, longest_jump, longest_side, middle_of }
+import ../testing/island_page {
+  facts, growths, ink, open_for_sailing, open_with, position, slide_to, turn,
+}
 
 with test_tabs
-
-pub fn lift(land: Str) -> BrowserTab {
-  tab = open_page()
-  tab.set_frame_rate(4)
-  tab.click(land)
-  tab
-}
-
-pub fn slide_to(tab: BrowserTab, latitude: Int, longitude: Int) {
-  tab.type("Latitude", "{latitude}")
-  tab.type("Longitude", "{longitude}")
-}
-
-pub fn position(tab: BrowserTab) -> Text { tab.texts(css("#island .position"))[..2].join(", ") }
-
-pub fn turn(tab: BrowserTab) -> Text { tab.texts(css("#island .position"))[2] }
-
-fn facts(tab: BrowserTab) -> List<Text> { tab.texts(css("#island .facts dd")) }
-
-pub fn growths(tab: BrowserTab) -> List<Text> { tab.texts(css(".apparent b")) }
-
-pub fn ink(tab: BrowserTab) -> List<List<(F64, F64)>> {
-  strokes(tab, "#island .plate_carree .pad .island")
-}
 
 fn has_isle_near(tab: BrowserTab, latitude: F64, longitude: F64) -> Bool {
   ink(tab).any(shape => middle_of(shape).km_to(Place(longitude, latitude)) < 200.0)
@@ -51,7 +30,7 @@ test "each land is lifted where it lies, with its isles" {
 }
 
 test "Vespera is split on the edge with no streak, and each close-up has all four parts" {
-  tab = lift("Vespera")
+  tab = open_with("Vespera")
   slide_to(tab, 0, 180)
   expect tab.texts(css("#island .detail")).map(text => text.ends_with("split"))
     == [true, true, true, true, true, false]
@@ -67,7 +46,7 @@ test "Vespera is split on the edge with no streak, and each close-up has all fou
 }
 
 test "a land is split when the edge cuts just an isle, but not when it passes between its coasts" {
-  tab = lift("Vespera")
+  tab = open_with("Vespera")
   slide_to(tab, 0, -119)
   expect tab.count(css("#island .detail"), showing: "split") == 5
   slide_to(tab, 0, -127)
@@ -76,14 +55,14 @@ test "a land is split when the edge cuts just an isle, but not when it passes be
 }
 
 test "Vespera on the North Pole covers that one, and not the South" {
-  tab = lift("Vespera")
+  tab = open_with("Vespera")
   slide_to(tab, 90, 0)
   expect is_inked(ink(tab), (1.0, 1.56)) and not is_inked(ink(tab), (1.0, -1.56))
   expect growths(tab) == ["×3.91", "×∞", "×1.00", "×1.00", "×1.71", "×1.03"]
 }
 
 test "a land can be dragged by its isle, and its original stays" {
-  tab = lift("Vespera")
+  tab = open_with("Vespera")
   original = strokes(tab, "#island .mercator .vespera")
   drag_on(tab, "island", :mercator, (-157, -12), (20, 10))
   expect has_isle_near(tab, 10.0, 20.0) and facts(tab) == ["29.0 million km²", "296"]
@@ -91,7 +70,7 @@ test "a land can be dragged by its isle, and its original stays" {
 }
 
 test "a land that's lifted during a voyage or a drag stays on its original" {
-  tab = lift("Star")
+  tab = open_with("Star")
   tab.click("North")
   wait(1s)
   tab.click("Ombria")
@@ -105,7 +84,7 @@ test "a land that's lifted during a voyage or a drag stays on its original" {
 }
 
 test "Ombria turns clockwise with its isle, until another island is chosen" {
-  tab = lift("Ombria")
+  tab = open_with("Ombria")
   slide_to(tab, 40, 0)
   expect growths(tab)[1] == "×3.75" and has_isle_near(tab, 68.0, -103.0)
   tab.type("Turn", "90")
@@ -122,7 +101,7 @@ fn first_heading(tab: BrowserTab, selector: Str) -> F64 {
 }
 
 test "the true outline in a close-up turns with the island" {
-  tab = lift("Cat")
+  tab = open_for_sailing()
   tab.type("Turn", "-70")
 
   // Each map is nearly true at this latitude, so both coasts leave the cat's ear the same way.
@@ -134,7 +113,7 @@ test "the true outline in a close-up turns with the island" {
 }
 
 test "a turned island is held by the spot that was pressed, even if it's turned again meanwhile" {
-  tab = lift("Ombria")
+  tab = open_with("Ombria")
   slide_to(tab, 40, 0)
   tab.type("Turn", "90")
   point_to(tab, "island", :mercator, (77, 38))
@@ -147,7 +126,7 @@ test "a turned island is held by the spot that was pressed, even if it's turned 
 }
 
 test "only a voyage home undoes the turn, and it puts a land back on its original" {
-  tab = lift("Norvane")
+  tab = open_with("Norvane")
   tab.set_reduced_motion(each(false, true))
   tab.type("Turn", "-135")
   tab.click("Edge")
@@ -160,7 +139,7 @@ test "only a voyage home undoes the turn, and it puts a land back on its origina
 }
 
 test "an island that's chosen on a land's way home goes to its own, unturned" {
-  tab = lift("Norvane")
+  tab = open_with("Norvane")
   tab.type("Turn", "120")
   tab.click("Home")
   wait(1s)
@@ -172,7 +151,7 @@ test "an island that's chosen on a land's way home goes to its own, unturned" {
 }
 
 test "the Turn slider takes over from a voyage home" {
-  tab = lift("Star")
+  tab = open_with("Star")
   tab.click("Home")
   wait(1s)
   tab.type("Turn", "45")

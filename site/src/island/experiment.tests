@@ -1,6 +1,7 @@
 import test_tabs { BrowserTab, css, wait }
 import ../testing/browser { drag_on, open_page, pad_of, point_to, spot, strokes }
 import ../testing/drawn { inked_area, longest_jump }
+import ../testing/island_page { facts, position, slide_to }
 
 with test_tabs
 
@@ -10,14 +11,9 @@ const square_area = 0.137073
 fn square_at(longitude: Int, latitude: Int) -> BrowserTab {
   tab = open_page()
   tab.click("Square")
-  tab.type("Longitude", "{longitude}")
-  tab.type("Latitude", "{latitude}")
+  slide_to(tab, latitude, longitude)
   tab
 }
-
-fn position(tab: BrowserTab) -> Text { tab.texts(css(".position"))[..2].join(", ") }
-
-fn facts(tab: BrowserTab) -> List<Text> { tab.texts(css("#island .facts dd")) }
 
 test "at 60° north, each map gives its own apparent area, and the true one stays" {
   tab = square_at(0, 60)

@@ -1,8 +1,10 @@
 import test_tabs { BrowserTab, css, wait }
 import ../geometry/projection { Projection }
-import ../testing/browser { drag_on, open_page, pad_of, spot, strokes }
+import ../testing/browser { drag_on, pad_of, spot, strokes }
 import ../testing/drawn { inked_area }
-import ./controls { growths, lift, slide_to, turn }
+import ../testing/island_page {
+  facts, growths, open_for_sailing, open_with, position, slide_to, turn,
+}
 
 with test_tabs
 
@@ -13,17 +15,14 @@ const pennant = `{"dots":[{"x":100,"y":100},{"x":500,"y":100},{"x":300,"y":300},
 const pennant_area = 0.178090
 
 fn open_pennant() -> BrowserTab {
-  tab = open_page()
+  tab = open_for_sailing()
   tab.store(:local, "island", pennant)
   tab.click("Yours")
-  tab.set_frame_rate(4)
   tab
 }
 
-fn position(tab: BrowserTab) -> Text { tab.texts(css(".position"))[..2].join(", ") }
-
 fn expect_pennant(tab: BrowserTab) {
-  expect tab.texts(css("#island .facts dd")) == ["7.23 million km²", "5"]
+  expect facts(tab) == ["7.23 million km²", "5"]
   expect tab.attribute("Yours", "aria-pressed") == "true"
   expect inked_area(strokes(tab, "#island .gall_peters .pad .island")).is_near(pennant_area, 0.001)
 }
@@ -132,8 +131,8 @@ test "a press that doesn't move leaves the island where it is, wherever it's hel
   }
 }
 
-fn lift_on_phone(land: Str) -> BrowserTab {
-  tab = lift(land)
+fn on_phone_with(island: Str) -> BrowserTab {
+  tab = open_with(island)
   tab.resize(390, 844)
   tab
 }
@@ -152,7 +151,8 @@ fn scroll_from_sea(tab: BrowserTab) {
 }
 
 test "Hrimland reaches Solmara though she scrolls on to the other maps" {
-  tab = lift_on_phone("Cat")
+  tab = open_for_sailing()
+  tab.resize(390, 844)
 
   // The story's picture covers the top half of the screen.
   tab.focus("Lay Hrimland on Solmara")
@@ -167,7 +167,7 @@ test "Hrimland reaches Solmara though she scrolls on to the other maps" {
 }
 
 fn ombria_halfway_home() -> BrowserTab {
-  tab = lift_on_phone("Ombria")
+  tab = on_phone_with("Ombria")
   tab.type("Turn", "90")
   slide_to(tab, 40, 0)
   tab.tap("Home")
@@ -205,7 +205,7 @@ test "a finger's tap or drag ends a voyage, and a later scroll doesn't bring it 
 }
 
 test "a swipe that starts on a slider only scrolls" {
-  tab = lift_on_phone("Square")
+  tab = on_phone_with("Square")
   scroll_from(tab, "Latitude", (20.0, 12.0), 150.0)
   expect position(tab) == "0°, 28° W" and tab.value("Latitude") == "0"
 }
@@ -224,7 +224,7 @@ test "wherever a scroll starts, and whenever, the island ends up as it would wit
     ("North", 0s, "60° N, 60° E, 70°"),
     ("Home", 2s, "0°, 28° W, 0°"),
   )
-  tab = lift_on_phone("Square")
+  tab = on_phone_with("Square")
   for (target, at, rise) in places_to_swipe() {
     slide_to(tab, 10, 60)
     tab.type("Turn", "70")

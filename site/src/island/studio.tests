@@ -1,6 +1,7 @@
 import random
 import test_tabs { BoundingBox, BrowserTab, css }
 import ../testing/browser { drag_on, holds, open_page }
+import ../testing/island_page { facts }
 
 with test_tabs
 
@@ -21,8 +22,6 @@ fn click_corners(tab: BrowserTab, corners: [(F64, F64)]) {
 }
 
 fn status(tab: BrowserTab) -> Text { tab.texts(css("dialog [role=status]"))[0] }
-
-fn facts(tab: BrowserTab) -> List<Text> { tab.texts(css("#island .facts dd")) }
 
 test "a drawn island keeps its area and its corners on the way to the pole" {
   tab = open_studio()

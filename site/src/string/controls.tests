@@ -4,8 +4,8 @@ import test_tabs { BrowserTab, css, wait }
 import ../geometry/projection { Projection }
 import ../testing/browser { drag_on, open_page, pad_of, spot, strokes }
 import ../testing/drawn { inked_area, inked_length, longest_side }
+import ../testing/string_page { ends, length, loose_ends, pins_slid_to, ruler_bow }
 import ../world/lands { Land }
-import ./experiment { ends, length, loose_ends, pins_slid_to, ruler_bow }
 
 with test_tabs
 

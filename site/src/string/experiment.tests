@@ -1,12 +1,9 @@
 import test_tabs { BrowserTab, css, wait }
 import ../testing/browser { drag_on, open_page, pad_of, point_to, spot, strokes }
 import ../testing/drawn { longest_jump }
+import ../testing/string_page { ends, length, loose_ends, pins_slid_to, ruler_bow }
 
 with test_tabs
-
-pub fn length(tab: BrowserTab) -> Text { tab.texts(css("#string .facts dd"))[0] }
-
-pub fn ends(tab: BrowserTab) -> Text { "{tab.value("From")} to {tab.value("To")}" }
 
 // The distances here come from the haversine formula, and from the one for a rhumb line.
 test "the first string bends far to the north, and is shorter than the ruler's way" {
@@ -90,19 +87,12 @@ test "the globe shows the ruler of whichever map is large" {
   expect ruler_bow(tab) < 0.1
 }
 
-// How near the ruler comes to the middle of the globe, which is also the middle of the string.
-pub fn ruler_bow(tab: BrowserTab) -> F64 {
-  strokes(tab, "#string .globe .ruler")[0].map(((x, y)) => x.hypot(y)).min() else panic("no ruler")
-}
-
 fn pins_at(from: (Int, Int), to: (Int, Int)) -> BrowserTab {
   tab = open_page()
   drag_on(tab, "string", :mercator, (80, 32), to)
   drag_on(tab, "string", :mercator, (-66, 44), from)
   tab
 }
-
-pub fn loose_ends(tab: BrowserTab) -> List<Text> { tab.texts(css("option[value=elsewhere]")) }
 
 // How many of a map's SVG units there are in a pixel.
 fn pixel_on(tab: BrowserTab, map: Projection) -> F64 {
@@ -164,18 +154,6 @@ test "the sliders give the same string as a drag does, wherever that puts the pi
   readings = css("#string dd, #string .reading")
   expect tab.texts(readings) == dragged.texts(readings)
   expect ends(tab) == ends(dragged) and loose_ends(tab) == loose_ends(dragged)
-}
-
-// A drag lands a few hundred meters out, but the sliders are exact.
-pub fn pins_slid_to(from: (Int, Int), to: (Int, Int)) -> BrowserTab {
-  tab = open_page()
-  tab.press_in(css("#string summary"), "enter")
-  for (end, (longitude, latitude)) in [("From", from), ("To", to)] {
-    tab.type("{end}: longitude", "{longitude}")
-    tab.type("{end}: latitude", "{latitude}")
-  }
-
-  tab
 }
 
 test "a ruler's large percentage has a comma" {
