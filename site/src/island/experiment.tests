@@ -131,7 +131,7 @@ test "the island sails to each destination" {
   }
 }
 
-test "a voyage ends when the reader takes over" {
+test "a voyage waits while the reader holds the island, and ends when she lets go" {
   tab = square_at(0, 0)
   tab.set_frame_rate(10)
   tab.click("Pole")
@@ -141,6 +141,9 @@ test "a voyage ends when the reader takes over" {
   caught_at = position(tab)
   wait(2s)
   expect position(tab) == caught_at and caught_at != "0°, 0°"
+  tab.pointer_up()
+  wait(3s)
+  expect position(tab) == "40° S, 90° E"
 }
 
 test "the globe follows the island, which looks the same there wherever it is" {

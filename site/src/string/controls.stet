@@ -1,4 +1,4 @@
-// The string's length, and the controls that move its ends.
+// The string's length, and the controls for its ends, its ruler and the middle of its maps.
 import ../bench/slider { Slider }
 import ../geometry/sphere { Place }
 import ../wording

@@ -40,10 +40,6 @@ fn area_of(land: Land) -> F64 {
   math.sum_of(coasts_of(land), corners => sphere.area_inside(corners))
 }
 
-test "Vespera's true area is what its ink covers" {
-  expect (ink_of(:vespera) / area_of(:vespera)).is_near(1.0, 0.003)
-}
-
 test "every land's true area is what its ink covers" {
   land = each(Land.all)
   expect (ink_of(land) / area_of(land)).is_near(1.0, 0.0005)

@@ -6,6 +6,7 @@ import ../testing/browser { drag_on, open_page, pad_of, spot, strokes }
 import ../testing/drawn { inked_area, inked_length, longest_side }
 import ../testing/string_page { ends, length, loose_ends, pins_slid_to, ruler_bow }
 import ../world/lands { Land }
+import ./state { End }
 
 with test_tabs
 

@@ -1,5 +1,7 @@
+// Lifting a land with its isles, turning an island, and sailing it home.
 import test_tabs { BrowserTab, css, wait }
 import ../geometry/projection { Projection }
+import ../geometry/sphere { Place }
 import ../testing/browser { drag_on, open_page, pad_of, point_to, spot, strokes }
 import ../testing/drawn { is_inked, longest_jump, longest_side, middle_of }
 import ../testing/island_page {
