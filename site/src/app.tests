@@ -1,5 +1,7 @@
 import test_tabs { BrowserTab, css, open_tab, wait }
-import ./testing/browser { holds, open_page }
+import ./testing/browser { holds, open_page, pad_of }
+import ./testing/island_page { position }
+import ./testing/string_page { length }
 
 with test_tabs
 
@@ -36,6 +38,12 @@ test "on a phone, a map that's enlarged stays in view" {
   wait(100ms)
   box = tab.bounding_box(css("#island .polar"))
   expect box.width > 350.0 and box.y > -1.0 and box.y + box.height < 701.0
+}
+
+test "a right-click on a map moves neither the island nor a pin" {
+  tab = open_page()
+  for bench in ["island", "string"] { tab.right_click(pad_of(bench, :mercator)) }
+  expect position(tab) == "0°, 28° W" and length(tab) == "10,890 km"
 }
 
 test "clicking about at random never breaks the page" {

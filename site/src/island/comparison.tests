@@ -84,6 +84,29 @@ test "Solmara covers the North Pole when it's laid on Hrimland" {
     == strokes(tab, "#island .mercator .hrimland + .coast")
 }
 
+test "Hrimland still ends on Solmara if it's compared with another land on the way" {
+  tab = open_with("Hrimland")
+  tab.set_frame_rate(10)
+  tab.type("Compare with", "Solmara")
+  tab.click("Lay it on top")
+  wait(1s)
+  expect position(tab) != "0°, 51° E"
+  tab.type("Compare with", "Norvane")
+  wait(2s)
+  expect position(tab) == "0°, 51° E" and truly(tab) == "Truly 16% of Norvane"
+  expect shares(tab) == looks("11 7.0 16 16 13 22", "Norvane")
+}
+
+test "Norvane looks its true share on every map once it's laid on Vespera" {
+  tab = open_with("Norvane")
+  tab.type("Compare with", "Vespera")
+  expect truly(tab) == "Truly 102% of Vespera"
+  expect shares(tab) == looks("134 180 102 102 115 50", "Vespera")
+  sail(tab, "Lay it on top")
+  expect position(tab) == "26° S, 94° W"
+  expect shares(tab) == looks("102 102 102 102 102 102", "Vespera")
+}
+
 test "a copy stays as the island sails off or is replaced, and goes when Nothing is picked" {
   tab = open_with("Square")
   square = ink(tab)

@@ -1,6 +1,6 @@
 import test_tabs { BrowserTab, css, wait }
 import ../geometry/projection { Projection }
-import ../testing/browser { drag_on, pad_of, spot, strokes }
+import ../testing/browser { drag_on, pad_of, point_to, spot, strokes }
 import ../testing/drawn { inked_area }
 import ../testing/island_page {
   facts, growths, open_for_sailing, open_with, position, slide_to, turn,
@@ -273,4 +273,57 @@ test "a finger moves a slider as it slides, or when it lifts from a tap, and tha
 
   wait(6s)
   expect position(tab) == "19° N, 70° E" and turn(tab) == "180°"
+}
+
+test "a voyage that replaces one home keeps what's left of the turn" {
+  tab = open_with("Square")
+  slide_to(tab, 10, 60)
+  tab.type("Turn", "70")
+  tab.click("Home")
+  wait(2500ms)
+  expect position(tab) == "5° N, 16° E" and turn(tab) == "35°"
+  tab.click("North")
+  wait(6s)
+  expect position(tab) == "60° N, 16° E" and turn(tab) == "35°"
+}
+
+fn rest_finger_on_sea(tab: BrowserTab) {
+  (x, y) = spot(:mercator, -20, -55)
+  tab.finger_down(pad_of("island", :mercator), x, y)
+}
+
+test "an island that's chosen while a finger rests on the sea waits, and then sails on" {
+  tab = open_with("Square")
+  tab.click("North")
+  wait(2500ms)
+  rest_finger_on_sea(tab)
+  tab.press_in("Star", "enter")
+  wait(6s)
+  expect position(tab) == "30° N, 28° W"
+  tab.cancel_touch()
+  wait(6s)
+  expect position(tab) == "60° N, 28° W" and facts(tab) == ["4.58 million km²", "10"]
+}
+
+test "an island that's chosen on a land's way home waits under a finger too" {
+  tab = ombria_halfway_home()
+  rest_finger_on_sea(tab)
+  tab.press_in("Star", "enter")
+  wait(6s)
+  expect position(tab) == "19° N, 70° E"
+  tab.cancel_touch()
+  wait(6s)
+  expect position(tab) == "0°, 28° W"
+}
+
+test "a voyage that's asked for during a press sets off at once, and waits if she then drags" {
+  tab = open_with("Square")
+  point_to(tab, "island", :mercator, (-28, 0))
+  tab.pointer_down()
+  tab.press_in("North", "enter")
+  wait(2500ms)
+  expect position(tab) == "30° N, 28° W"
+  point_to(tab, "island", :mercator, (40, -20))
+  wait(6s)
+  expect position(tab) == "20° S, 40° E"
 }

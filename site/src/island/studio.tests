@@ -82,6 +82,18 @@ test "a stroke that's interrupted is dropped" {
   expect tab.count(css("#board circle")) == 0
 }
 
+test "a right-click or a second finger adds no corner" {
+  tab = open_studio()
+  tab.right_click(css("#board"))
+  expect tab.count(css("#board circle")) == 0
+  tab.finger_down(css("#board"), 100.0, 100.0)
+  tab.finger_down(css("#board"), 400.0, 100.0, finger: 2)
+  tab.finger_move(css("#board"), 400.0, 400.0, finger: 2)
+  tab.finger_up(finger: 2)
+  tab.finger_up()
+  expect tab.attribute(css("#board polygon"), "points") == "100,100"
+}
+
 test "her island is still there after trying another, and after a reload" {
   tab = open_studio()
   click_corners(tab, small_square)

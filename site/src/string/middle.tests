@@ -159,6 +159,25 @@ test "centering on a string that's halfway at a pole leaves the middle alone" {
   expect middle(tab) == "25° E"
 }
 
+test "centering on a string between opposite places goes by the one that sets off east" {
+  tab = pins_slid_to((20, 40), (-160, -40))
+  expect length(tab) == "20,020 km"
+  expect tab.texts(css(".fate"))[..5] == List<Text>.filled(5, "Breaks at the edge")
+  expect tab.has_text(css("#string .mollweide .detail"), ": 20,340 km")
+  tab.click("Center on the string")
+  expect middle(tab) == "110° E" and tab.texts(css(".fate")) == List<Text>.filled(6, "Bends")
+  expect tab.has_text(css("#string .mollweide .detail"), ": 20,310 km")
+}
+
+test "centering on a string with both ends at one port centers on that port" {
+  tab = open_page()
+  tab.type("To", "Kestrel Bay")
+  tab.click("Center on the string")
+  expect middle(tab) == "66° W" and length(tab) == "0 km"
+  expect tab.texts(css("#string .reading"))
+    == List<Text>.filled(6, "Looks straight Both pins are in the same place")
+}
+
 const fates_over_pole: List<Text> = ["Bends", "Runs off the map", "Bends", "Bends", "Bends"]
 
 // The plate carrée's string is one stroke from pin to pin, and never strays outside their
@@ -189,6 +208,13 @@ test "a string over the South Pole is whole with any middle, and either way roun
     expect length(tab) == "10,010 km" and tab.texts(css(".fate"))[..5] == fates_over_pole
     expect_whole_between_pins(tab)
   }
+}
+
+test "a string from either end of the longitude slider to 0° goes over the pole" {
+  tab = pins_slid_to((each(-180, 180), 30), (0, 60))
+  expect middle(tab) == "0°" and length(tab) == "10,010 km"
+  expect tab.texts(css(".fate")) == fates_over_pole + ["Looks straight"]
+  expect rulers(tab).starts_with("14,390 km 14,050 km 14,740 km 14,190 km 13,960 km")
 }
 
 test "a string that misses the pole, and crosses the edge, still breaks" {
