@@ -7,8 +7,15 @@ import ./comparison
 import ./state
 import ./voyages { Voyage }
 
-// `spot` is the part of the outline that's held. `before` is where a cancel puts it back.
-type Grip { spot: Vector, before: Place }
+type Grip {
+  // The part of the outline that's held.
+  spot: Vector,
+  // Where a cancel puts the island back.
+  before: Place,
+  // A voyage waits while the island is held, unless it's the last thing that the reader asked for.
+  // The keys can ask for one during a press, and that sails until the pointer next moves.
+  lets_sail: Bool = false,
+}
 
 var grip: Grip? = none
 var voyage: Voyage? = none
@@ -39,19 +46,14 @@ pub fn sail_to(goal: Place) {
   claim identical(state.current.outline, old state.current.outline)
   claim identical(comparison.other, old comparison.other)
 
-  if motion.is_reduced() {
-    move_to(goal)
-  } else {
-    @voyage = Voyage { from: state.current.center, goal }
-  }
+  ask_for(Voyage { from: state.current.center, goal, course: :away })
 }
 
 pub fn sail_home() {
   claim identical(state.current.outline, old state.current.outline)
   claim identical(comparison.other, old comparison.other)
 
-  sail_to(state.current.outline.origin else state.home)
-  if edit @voyage is some(trip) { trip.turn_to_undo = state.current.turn } else { turn_to(0.0) }
+  ask_for(voyage_home())
 }
 
 pub fn lay_on_top() {
@@ -61,6 +63,29 @@ pub fn lay_on_top() {
   if comparison.other is some(other) { sail_to(other.center) }
 }
 
+fn voyage_home() -> Voyage {
+  Voyage {
+    from: state.current.center,
+    goal: state.current.outline.origin else state.home,
+    course: :home(state.current.turn),
+  }
+}
+
+fn ask_for(trip: Voyage) {
+  if edit @grip is some(held) { held.lets_sail = true }
+  set_off(trip)
+}
+
+// With less motion, it arrives at once.
+fn set_off(trip: Voyage) {
+  if motion.is_reduced() {
+    move_to(trip.goal)
+    if trip.course is :home(_) { turn_to(0.0) }
+  } else {
+    @voyage = trip
+  }
+}
+
 // Call this once another island has been chosen. A land has to stay where it was lifted, and no
 // island should go on to another's home.
 pub fn take_over() {
@@ -68,14 +93,11 @@ pub fn take_over() {
   claim identical(comparison.other, old comparison.other)
 
   if state.current.outline.origin is not none { (@grip, @voyage) = (none, none) }
-  if @voyage is some(trip) and trip.turn_to_undo is not none {
-    sail_home()
-    set_paused(trip.is_paused)
-  }
+  if @voyage?.course is some(:home(_)) { set_off(voyage_home()) }
 }
 
 task sail {
-  run while @voyage is some(trip) and not trip.is_paused
+  run while @voyage is not none and (@grip?.lets_sail else true)
 
   await motion.each_frame(seconds => sail_on(seconds))
 }
@@ -101,13 +123,13 @@ pub fn follow(gesture: Gesture) {
   claim if gesture is :release(_) and old @grip is not none {
     @voyage is none
   } else {
-    identical(@voyage?.goal, old @voyage?.goal)
-      and identical(@voyage?.turn_to_undo, old @voyage?.turn_to_undo)
+    identical(@voyage, old @voyage)
   }
 
   claim match gesture {
     :press(_) => @grip is some(held) and identical(held.before, old state.current.center)
-    :drag(_) => identical(@grip, old @grip)
+    :drag(_) =>
+      identical(@grip?.spot, old @grip?.spot) and identical(@grip?.before, old @grip?.before)
     :release(_) => @grip is none
     :cancel => if old @grip is some(held) and held.before.is_on_map() {
       state.current.center == held.before
@@ -115,24 +137,14 @@ pub fn follow(gesture: Gesture) {
   }
 
   match gesture {
-    :press(aim) => {
-      @grip = grip_at(aim.place())
-      set_paused(true)
-    }
+    :press(aim) => @grip = grip_at(aim.place())
     :drag(place) => carry_to(place)
     :release(place) => {
       carry_to(place)
       if @grip.take() is not none { @voyage = none }
     }
-    :cancel => if @grip.take() is some(held) {
-      state.put_at(held.before)
-      set_paused(false)
-    }
+    :cancel => if @grip.take() is some(held) { state.put_at(held.before) }
   }
-}
-
-fn set_paused(is_paused: Bool) {
-  if edit @voyage is some(trip) { trip.is_paused = is_paused }
 }
 
 fn grip_at(place: Place) -> Grip {
@@ -144,11 +156,10 @@ fn grip_at(place: Place) -> Grip {
 fn carry_to(place: Place) {
   claim identical(state.current.outline, old state.current.outline)
   claim identical(state.current.turn, old state.current.turn)
-  claim identical(comparison.other, old comparison.other) and identical(@grip, old @grip)
-  claim identical(@voyage?.goal, old @voyage?.goal)
-  claim identical(@voyage?.turn_to_undo, old @voyage?.turn_to_undo)
+  claim identical(comparison.other, old comparison.other) and identical(@voyage, old @voyage)
+  claim identical(@grip?.spot, old @grip?.spot) and identical(@grip?.before, old @grip?.before)
 
-  spot = @grip?.spot else return
-  set_paused(true)
-  state.put_at(state.current.center_to_put(spot, place))
+  held = @grip else return
+  @grip = Grip { ..held, lets_sail: false }
+  state.put_at(state.current.center_to_put(held.spot, place))
 }

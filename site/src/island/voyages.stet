@@ -21,20 +21,18 @@ pub fn Destination.from(self, start: Place) -> Place {
 
 const voyage_seconds = 2.0
 
-pub data Voyage {
-  from: Place,
-  goal: Place,
-  // Only a voyage home has one.
-  turn_to_undo: F64? = none,
-  elapsed: F64 = 0.0,
-  // It waits while the island is held.
-  is_paused: Bool = false,
-}
+// Only a voyage home changes the island's turn. It undoes the one that it set off with.
+pub type Course = away | home(start_turn: F64)
+
+pub data Voyage { from: Place, goal: Place, course: Course, elapsed: F64 = 0.0 }
 
 pub fn Voyage.is_over(self) -> Bool { @elapsed >= voyage_seconds }
 
 pub fn Voyage.position(self) -> Place { @from.toward(@goal, @progress()) }
 
-pub fn Voyage.turn(self) -> F64? { @turn_to_undo.map(turn => turn - turn * @progress()) }
+pub fn Voyage.turn(self) -> F64? {
+  :home(start_turn) = @course else return none
+  start_turn - start_turn * @progress()
+}
 
 fn Voyage.progress(self) -> F64 { motion.eased(@elapsed, 0.0, voyage_seconds) }
