@@ -2,6 +2,7 @@ import ./drawing/layers
 import ./island/controls
 import ./island/demonstration
 import ./island/experiment as island
+import ./island/helm
 import ./island/island as islands { Island }
 import ./island/state
 import ./island/studio
@@ -16,6 +17,12 @@ import ./string/state as string_state
 // island/state.stet.
 claim never uses state.choose except [controls.Choice, studio.Easel, demonstration.Demonstration]
 claim never uses Island.new except [state.choose, state.first_island]
+
+// They all go through the helm, which deals with any drag or voyage that's under way.
+claim never uses state.choose except [helm.choose]
+
+// Only the drawing dialog can replace the island that's saved.
+claim never uses state.save_drawing except [studio.Easel]
 
 // Nothing else can leave a copy or take it away, so no move can.
 claim never uses comparison.leave_copy except [controls.Comparing]

@@ -93,10 +93,7 @@ view Comparing() {
 }
 
 view Choice(title: Str, shape: Outline) {
-  fn choose() {
-    state.choose(shape)
-    helm.take_over()
-  }
-
-  <button aria-pressed={state.current.outline == shape} on.click={choose()}>{title}</button>
+  <button aria-pressed={state.current.outline == shape} on.click={helm.choose(shape)}>
+    {title}
+  </button>
 }

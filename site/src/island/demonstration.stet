@@ -3,7 +3,6 @@ import page
 import ./comparison
 import ./helm
 import ./ready_made
-import ./state
 
 pub view Demonstration() {
   fn lay_hrimland_on_solmara() {
@@ -11,8 +10,7 @@ pub view Demonstration() {
 
     // The keys go on from there. On a phone, this also brings the map up from below the controls.
     Window.focus_match("#island .large", 0)
-    state.choose(ready_made.lifted(:hrimland))
-    helm.take_over()
+    helm.choose(ready_made.lifted(:hrimland))
     comparison.pick(:solmara)
     helm.lay_on_top()
   }

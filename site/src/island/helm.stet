@@ -1,9 +1,11 @@
-// The ways that the island is moved. They're kept apart from the island's var, so that all of them
-// have to go through `state.put_at` or `state.turn_to`, which are proved to keep its outline.
+// The ways that the island is chosen and moved. They're kept apart from the island's var, so that
+// every move has to go through `state.put_at` or `state.turn_to`, which are proved to keep its
+// outline.
 import ../bench/pad { Gesture }
 import ../geometry/sphere { Place, Vector }
 import ../motion
 import ./comparison
+import ./outline { Outline }
 import ./state
 import ./voyages { Voyage }
 
@@ -86,9 +88,14 @@ fn set_off(trip: Voyage) {
   }
 }
 
-// Call this once another island has been chosen. A land has to stay where it was lifted, and no
-// island should go on to another's home.
-pub fn take_over() {
+pub fn choose(shape: Outline) {
+  state.choose(shape)
+  take_over()
+}
+
+// A new island carries on with the last one's drag or voyage. But a land has to stay where it was
+// lifted, and no island should go on to another's home.
+fn take_over() {
   claim identical(state.current.outline, old state.current.outline)
   claim identical(comparison.other, old comparison.other)
 

@@ -29,9 +29,11 @@ fn first_island() -> Island { Island(@drawn else ReadyMade.cat.outline(), home) 
 // A land is lifted where it lies, and any other island takes the last one's place.
 pub fn choose(shape: Outline) { @current = Island(shape, shape.origin else @current.center) }
 
-pub fn choose_drawing(dots: [Dot]) {
-  choose(Outline(dots))
+// A drawing that has a flaw fails, and isn't saved.
+pub fn save_drawing(dots: [Dot]) -> Outline {
+  shape = Outline(dots)
   @saved.set(Drawing { dots })
+  shape
 }
 
 pub fn put_at(place: Place) {

@@ -29,7 +29,8 @@ fn step_back() {
 }
 
 fn launch(coast: [Dot]) {
-  state.choose_drawing(coast) catch _ { panic("a coast with a flaw was launched") }
+  shape = state.save_drawing(coast) catch _ { panic("a coast with a flaw was launched") }
+  helm.choose(shape)
   helm.move_to(state.home)
   redraw(Sketch())
   @is_open = false
