@@ -1,13 +1,12 @@
 // The second experiment: the shortest route between two ports, on every map at once.
 import ../bench/bench { Bench, MapCard }
 import ../bench/globe { Globe }
-import ../drawing/surface
 import ../geometry/projection { Projection }
 import ../geometry/sphere { Place }
 import ../wording
 import ../world/scenery
 import ./controls { Controls }
-import ./rigging { Rigging }
+import ./rigging
 import ./state
 
 pub view Experiment() {
@@ -23,10 +22,10 @@ pub view Experiment() {
       <Globe
         focus={Place.under(state.current.midpoint())}
         label="The string, and the {@large.title} ruler"
-        on.gesture={state.follow(value)}
+        on.gesture={state.follow(value, :globe)}
       >
         view overlay(frame) {
-          <Rigging on={surface.globe} ruled_on={@large} frame={frame} name_size={800.0}/>
+          <rigging.OnGlobe frame={frame} ruled_on={@large}/>
         }
       </Globe>
     }
@@ -37,13 +36,11 @@ pub view Experiment() {
           map={map}
           world={@world}
           large={edit @large}
-          on.gesture={state.follow(value, counted_from: state.middle)}
+          on.gesture={state.follow(value, :map)}
         >
           view overlay() {
-            <Rigging
-              on={:flat(map)}
-              ruled_on={map}
-              frame={state.current.map_frame(state.middle)}
+            <rigging.OnMap
+              map={map}
               name_size={if @large == map { bench.name_size(map) } else { none }}
             />
           }
@@ -55,8 +52,8 @@ pub view Experiment() {
 }
 
 view Reading(map: Projection) {
-  live fate = state.current.fate_on(map, state.middle)
-  live ruler_km = state.current.ruler_km(map, state.middle)
+  live fate = state.chart.fate_on(map)
+  live ruler_km = state.chart.ruler_km(map)
 
   <div class="reading">
     <p class="fate {@fate.name}">{@fate.label}</p>

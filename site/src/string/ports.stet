@@ -22,8 +22,9 @@ const mooring_km = 650.0
 // Every map shows this far north and south, so an end of the string is never out of sight.
 pub const furthest_latitude = 85.0
 
-// 180° is on both sides of a map, so a pin stops just short of it, on a side of its own.
-const furthest_longitude = 179.999
+// 180° is on both sides of a map, so a pin stops this many degrees short, on a side of its own.
+pub const short_of_180 = 0.001
+const furthest_longitude = 180.0 - short_of_180
 
 // The nearest place that can hold a pin.
 pub fn within_bounds(place: Place) -> Place {

@@ -9,10 +9,20 @@ import ../geometry/sphere { Frame }
 import ./ports { Port }
 import ./state
 
-// `ruled_on` is the map that the ruler lies on. The ends are named if there's a `name_size`.
-pub view Rigging(on: Surface, ruled_on: Projection, frame: Frame, name_size: F64? = none) {
-  live ruler = figure.line(frame.all_to_local(state.current.ruler(ruled_on, state.middle)))
-  live string = figure.line(frame.all_to_local(state.current.string(state.middle)))
+// The ends are named if there's a `name_size`.
+pub view OnMap(map: Projection, name_size: F64?) {
+  <Rigging on={:flat(map)} frame={state.chart.frame} ruled_on={map} name_size={name_size}/>
+}
+
+// The globe is turned by a `frame` of its own, and shows the ground under one map's ruler.
+pub view OnGlobe(frame: Frame, ruled_on: Projection) {
+  <Rigging on={surface.globe} frame={frame} ruled_on={ruled_on} name_size={800.0}/>
+}
+
+// The chart says where everything is on the globe, and `frame` only turns that to face the reader.
+view Rigging(on: Surface, frame: Frame, ruled_on: Projection, name_size: F64?) {
+  live ruler = figure.line(frame.all_to_local(state.chart.ruler(ruled_on)))
+  live string = figure.line(frame.all_to_local(state.chart.string()))
   live harbors =
     Port.all.map(port => frame.local_place(port.place())).filter(place => on.shows(place))
 

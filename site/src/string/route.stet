@@ -4,6 +4,7 @@ import vectors { vec3 }
 import ../geometry/figure { Figure }
 import ../geometry/projection { Projection }
 import ../geometry/sphere { Frame, Place, Vector }
+import ./ports
 
 pub data Route { from: Place, to: Place }
 
@@ -27,54 +28,85 @@ pub fn Route.halfway_longitude(self) -> Middle? {
   halfway.longitude.round().to_int() else panic("a place has a longitude")
 }
 
-// This many degrees is about ten meters, which is too little to see.
-const hair = 0.0001
+// A pin at "180°" is a little short of that, but a string from there to 0° still counts as going
+// over the pole. So meridians are opposite if they're within this many degrees of it.
+const meridian_slack = 10.0 * ports.short_of_180
 
-// The turn of the globe that brings `middle` to the middle of the maps. A pin that's on their edge
-// would be on both sides at once, so then it turns a hair further, to put the pin beside its
-// string.
-pub fn Route.map_frame(self, middle: Middle) -> Frame {
-  exact = Frame.at(Place(F64(middle), 0.0))
-  is_on_edge = [@from, @to].any(pin => exact.local_place(pin).longitude.abs() > 180.0 - hair / 2.0)
-  if not is_on_edge { return exact }
-  Frame.at(Place(F64(middle) + hair.copysign(exact.to_local(@midpoint()).x), 0.0))
-}
+// Such a string also leans off its meridian, as so much sideways for each step along. It leans most
+// when its pins are nearly opposite, and the sliders can bring them within 1° of that. It then
+// leans by `short_of_180` in that one degree, and this allows twice as much.
+const most_lean = 2.0 * ports.short_of_180
 
-// The pole that the string goes right over, as a latitude. A pin at "180°" stops just short of
-// that, so these tests leave a little room.
+// The pole that the string goes right over, as a latitude.
 fn Route.pole_on_way(self) -> F64? {
-  are_meridians_opposite = (@to.longitude - @from.longitude).abs().is_near(180.0, 0.01)
+  are_meridians_opposite = (@to.longitude - @from.longitude).abs().is_near(180.0, meridian_slack)
 
   // Opposite places are on such meridians too, but their string sets off east.
   heading = Frame.at(@from).to_local(@midpoint())
-  is_due_north_or_south = heading.x.abs() < heading.y.abs() * 0.002
+  is_due_north_or_south = heading.x.abs() < heading.y.abs() * most_lean
   if are_meridians_opposite and is_due_north_or_south { 90.0.copysign(heading.y) } else { none }
 }
 
-// The stops to trace the string through. A pole has no longitude to say which way round it to go,
-// so the string passes a hair from it, on the side that's between the pins on the maps.
-pub fn Route.string(self, middle: Middle) -> List<Vector> {
-  pole = @pole_on_way() else return [@from.vector(), @midpoint(), @to.vector()]
-  frame = @map_frame(middle)
-  between = (frame.local_place(@from).longitude + frame.local_place(@to).longitude) / 2.0
-  beside_pole = frame.to_world(Place(between, pole - hair.copysign(pole)).vector())
-  [@from.vector(), beside_pole, @to.vector()]
+// A route as it lies on the maps, once they have a middle. All that depends on both is here.
+pub type Chart {
+  route: Route,
+  middle: Middle,
+  // The turn of the globe that brings that longitude to the middle of the maps.
+  pub readonly frame: Frame,
+}
+
+// A pin that's on the maps' edge would be on both sides at once. So then they turn this many
+// degrees further, which is about ten meters, to put the pin beside its string. It's well under
+// `ports.short_of_180`, so a pin at "180°" keeps its side.
+const edge_nudge = 0.0001
+
+pub fn Chart.new(route: Route, middle: Middle) -> Chart {
+  exact = Frame.at(Place(F64(middle), 0.0))
+  is_on_edge = [route.from, route.to].any(
+    pin => exact.local_place(pin).longitude.abs() > 180.0 - edge_nudge / 2.0
+  )
+  if not is_on_edge { return Chart { route, middle, frame: exact } }
+  nudge = edge_nudge.copysign(exact.to_local(route.midpoint()).x)
+  Chart { route, middle, frame: Frame.at(Place(F64(middle) + nudge, 0.0)) }
+}
+
+// Where the From and the To pin are on the maps, which count longitudes from their middle.
+pub fn Chart.pins(self) -> (Place, Place) {
+  (@frame.local_place(@route.from), @frame.local_place(@route.to))
+}
+
+// The place on the globe that a place on the maps stands for.
+pub fn Chart.true_place(self, on_map: Place) -> Place {
+  Place(on_map.longitude + F64(@middle), on_map.latitude)
+}
+
+// A pole has no longitude to say which way round it to go. So a string passes this many degrees
+// from it, which is too little to see, on the side that's between the pins on the maps.
+const pole_clearance = 0.0001
+
+// The stops to trace the string through.
+pub fn Chart.string(self) -> List<Vector> {
+  pole =
+    @route.pole_on_way() else return [@route.from.vector(), @route.midpoint(), @route.to.vector()]
+  (from, to) = @pins()
+  beside_pole = Place((from.longitude + to.longitude) / 2.0, pole - pole_clearance.copysign(pole))
+  [@route.from.vector(), @frame.to_world(beside_pole.vector()), @route.to.vector()]
 }
 
 const ruler_steps = 200
 
 // The ground that's under a straight line on the map.
-pub fn Route.ruler(self, map: Projection, middle: Middle) -> List<Vector> {
-  frame = @map_frame(middle)
-  (start, end) = (map.point(frame.local_place(@from)), map.point(frame.local_place(@to)))
+pub fn Chart.ruler(self, map: Projection) -> List<Vector> {
+  (from, to) = @pins()
+  (start, end) = (map.point(from), map.point(to))
   List.filled_by(
     ruler_steps + 1,
-    i => frame.to_world(map.place(start.mix(end, F64(i) / F64(ruler_steps))).vector()),
+    i => @frame.to_world(map.place(start.mix(end, F64(i) / F64(ruler_steps))).vector()),
   )
 }
 
-pub fn Route.ruler_km(self, map: Projection, middle: Middle) -> F64 {
-  stops = @ruler(map, middle)
+pub fn Chart.ruler_km(self, map: Projection) -> F64 {
+  stops = @ruler(map)
   var length = 0.0
   for i in 1..stops.size { length += sphere.angle_between(stops[i - 1], stops[i]) }
   length * sphere.radius_km
@@ -91,9 +123,9 @@ pub table Fate | label: Str {
 // A line looks straight if it bows by less than this share of its length.
 const slightest_bow = 0.005
 
-pub fn Route.fate_on(self, map: Projection, middle: Middle) -> Fate {
-  if @string_km() < 1.0 { return :straight }
-  traced = figure.line(@map_frame(middle).all_to_local(@string(middle)))
+pub fn Chart.fate_on(self, map: Projection) -> Fate {
+  if @route.string_km() < 1.0 { return :straight }
+  traced = figure.line(@frame.all_to_local(@string()))
   if traced.is_split_on(map) { return :breaks }
   if traced.runs_off(map) { return :runs_off }
   if bow(traced, map) < slightest_bow { :straight } else { :bends }

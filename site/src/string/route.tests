@@ -5,14 +5,14 @@ import ../world/lands
 import ./ports { Port }
 
 fn fates(from: Place, to: Place, middle: Middle = 0) -> List<Fate> {
-  Projection.all.map(map => Route { from, to }.fate_on(map, middle))
+  Projection.all.map(map => Chart(Route { from, to }, middle).fate_on(map))
 }
 
 test "halfway round the 60th parallel is half as long again as the string over the pole" {
   route = Route { from: Place(-90.0, 60.0), to: Place(90.0, 60.0) }
   expect route.string_km().is_near(6671.7, 0.1)
-  expect route.ruler_km(:mercator, 0).is_near(10_007.5, 0.5)
-  expect route.ruler_km(:polar, 0).is_near(6671.7, 0.1)
+  expect Chart(route, 0).ruler_km(:mercator).is_near(10_007.5, 0.5)
+  expect Chart(route, 0).ruler_km(:polar).is_near(6671.7, 0.1)
   expect fates(route.from, route.to) == [:bends, :runs_off, :bends, :bends, :bends, :straight]
 }
 
@@ -33,7 +33,7 @@ test "a string over the edge breaks on all but the polar map" {
 
 test "no ruler beats the string" (from: AnyPlace, to: AnyPlace, map: Projection, middle: Middle) {
   route = Route { from: from.place(), to: to.place() }
-  expect route.ruler_km(map, middle) >= route.string_km() - 0.1
+  expect Chart(route, middle).ruler_km(map) >= route.string_km() - 0.1
 }
 
 test "a string to the same place, or to the opposite one, still has a middle" (from: AnyPlace) {
@@ -44,7 +44,7 @@ test "a string to the same place, or to the opposite one, still has a middle" (f
   }
 
   expect Place.under(route.midpoint()).km_to(start).is_near(route.string_km() / 2.0, 0.001)
-  expect figure.line(route.string(0)).lines.size >= 1
+  expect figure.line(Chart(route, 0).string()).lines.size >= 1
 }
 
 test "every port is on a coast" (port: Port) {
@@ -53,7 +53,7 @@ test "every port is on a coast" (port: Port) {
 }
 
 fn expect_drawn_between_pins(route: Route, stops: [Vector], map: Projection, middle: Middle) {
-  frame = route.map_frame(middle)
+  frame = Chart(route, middle).frame
   drawn = read_path(paths.line(figure.line(frame.all_to_local(stops)), :flat(map)))
   for stroke in drawn { expect longest_jump(stroke) < 0.5 }
   points = drawn.flat_map(stroke => stroke)
@@ -73,8 +73,9 @@ test "wherever the pins are dropped, the string and the ruler go from one to the
   set_time_limit(120s)
   route = Route { from: ports.moor(from.place()), to: ports.moor(to.place()) }
   for middle in [0, anywhere, opposite(from.longitude), opposite(to.longitude)] {
-    expect_drawn_between_pins(route, route.string(middle), map, middle)
-    expect_drawn_between_pins(route, route.ruler(map, middle), map, middle)
+    chart = Chart(route, middle)
+    expect_drawn_between_pins(route, chart.string(), map, middle)
+    expect_drawn_between_pins(route, chart.ruler(map), map, middle)
   }
 }
 
@@ -90,7 +91,7 @@ test "a string between ports breaks just when the edge is between them, and not 
     from = sphere.wrap_degrees(route.from.longitude - F64(middle))
     to = sphere.wrap_degrees(route.to.longitude - F64(middle))
     is_cut = (to - from).abs() > 180.0 and from.abs() < 180.0 and to.abs() < 180.0
-    expect (middle, route.fate_on(:plate_carree, middle) == :breaks) == (middle, is_cut)
+    expect (middle, Chart(route, middle).fate_on(:plate_carree) == :breaks) == (middle, is_cut)
   }
 }
 
@@ -98,7 +99,7 @@ test "a string that lies along the edge is whole, and so is its ruler" (longitud
   route = Route { from: Place(F64(longitude), 50.0), to: Place(F64(longitude), -30.0) }
   expect fates(route.from, route.to, middle: opposite(longitude))
     == [:straight, :straight, :straight, :bends, :bends, :straight]
-  expect route.ruler_km(:mercator, opposite(longitude)).is_near(8895.6, 0.1)
+  expect Chart(route, opposite(longitude)).ruler_km(:mercator).is_near(8895.6, 0.1)
 }
 
 test "moving the middle east is like moving both pins west" (
@@ -111,7 +112,9 @@ test "moving the middle east is like moving both pins west" (
   [start, end] = [route.from, route.to].map(
     pin => Place(sphere.wrap_degrees(pin.longitude - F64(middle)), pin.latitude)
   ) else panic("there are two pins")
-  expect route.ruler_km(map, middle).is_near(Route { from: start, to: end }.ruler_km(map, 0), 0.1)
+  expect Chart(route, middle)
+    .ruler_km(map)
+    .is_near(Chart(Route { from: start, to: end }, 0).ruler_km(map), 0.1)
 }
 
 test "the halfway longitude is the string's own, to the nearest degree" {
@@ -148,11 +151,11 @@ fn slid_to(longitude: Int, latitude: Int) -> Place {
 
 fn expect_break_just_at_edge(route: Route, middle: Middle) {
   if route.string_km() < 1.0 { return }
-  is_cut = crosses_edge(route, middle)
-  expect (route, middle, route.fate_on(:plate_carree, middle) == :breaks) == (route, middle, is_cut)
+  (chart, is_cut) = (Chart(route, middle), crosses_edge(route, middle))
+  expect (route, middle, chart.fate_on(:plate_carree) == :breaks) == (route, middle, is_cut)
 
-  frame = route.map_frame(middle)
-  traced = figure.line(frame.all_to_local(route.string(middle)))
+  frame = chart.frame
+  traced = figure.line(frame.all_to_local(chart.string()))
   expect traced.lines.size == if is_cut { 2 } else { 1 }
   if is_cut { return }
   (from, to) = (frame.local_place(route.from).longitude, frame.local_place(route.to).longitude)

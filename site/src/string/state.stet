@@ -2,7 +2,7 @@
 import ../bench/pad { Aim, Gesture }
 import ../geometry/sphere { Place }
 import ./ports { Port }
-import ./route { Middle, Route }
+import ./route { Chart, Middle, Route }
 
 // Pairs of ports that each show something different.
 pub table Example | title: Str          | from: Port    | to: Port {
@@ -15,6 +15,7 @@ pub table Example | title: Str          | from: Port    | to: Port {
 pub fn Example.route(self) -> Route { Route { from: @from.place(), to: @to.place() } }
 
 pub type End = from | to
+pub type Picture = map | globe
 
 // `before` is what a cancel puts back.
 type Grip { end: End, before: Route }
@@ -23,6 +24,8 @@ pub var current = Example.top.route()
 pub var shows_ruler = true
 pub var middle: Middle = 0
 var grip: Grip? = none
+
+pub live chart = Chart(@current, @middle)
 
 pub fn show_ruler(is_shown: Bool) { @shows_ruler = is_shown }
 
@@ -60,28 +63,31 @@ pub fn tie(end: End, place: Place) {
   }
 }
 
-// A map counts a gesture's longitudes from its middle, and the globe gives true ones.
-pub fn follow(gesture: Gesture, counted_from: Middle = 0) {
+pub fn follow(gesture: Gesture, on: Picture) {
   claim @middle == old @middle
 
   match gesture {
-    :press(aim) => @grip = Grip { end: nearer_end(aim, counted_from), before: @current }
-    :drag(place) => carry_to(place, counted_from)
+    :press(aim) => @grip = Grip { end: nearer_end(aim, on), before: @current }
+    :drag(place) => carry_to(place, on)
     :release(place) => {
-      carry_to(place, counted_from)
+      carry_to(place, on)
       @grip = none
     }
     :cancel => if @grip.take() is some(held) { @current = held.before }
   }
 }
 
-fn nearer_end(aim: Aim, counted_from: Middle) -> End {
-  frame = @current.map_frame(counted_from)
-  (from, to) = (frame.local_place(@current.from), frame.local_place(@current.to))
+// A gesture on the globe has true longitudes, like one on a map whose middle is 0°.
+fn chart_for(on: Picture) -> Chart {
+  if on == :map { @chart } else { Chart(@current, 0) }
+}
+
+fn nearer_end(aim: Aim, on: Picture) -> End {
+  (from, to) = chart_for(on).pins()
   if aim.distance_to(from) < aim.distance_to(to) { :from } else { :to }
 }
 
-fn carry_to(place: Place, counted_from: Middle) {
+fn carry_to(place: Place, on: Picture) {
   end = @grip?.end else return
-  tie(end, ports.moor(Place(place.longitude + F64(counted_from), place.latitude)))
+  tie(end, ports.moor(chart_for(on).true_place(place)))
 }
