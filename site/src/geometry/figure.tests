@@ -1,8 +1,7 @@
 import math { pi }
 import ../island/outline { Outline }
 import ../testing/drawn { is_inked }
-import ../testing/samples { AnyPlace }
-import ../world/lands
+import ../testing/samples { AnyPlace, every_coast }
 
 const fine = seam.degree / 4
 
@@ -60,7 +59,7 @@ test "every land, and an island that fills the whole board, is small enough to t
     (0, outline.board_size),
   ]))
   expect is_well_within_hemisphere(largest.coasts[0])
-  for coast in lands.coasts() { expect is_well_within_hemisphere(coast.corners) }
+  for coast in every_coast() { expect is_well_within_hemisphere(coast) }
 }
 
 test "a triangle is filled at just the places inside it" (a: AnyPlace, b: AnyPlace, c: AnyPlace) {

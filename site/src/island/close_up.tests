@@ -2,6 +2,7 @@ import math
 import ../drawing/paths
 import ../geometry/sphere { Place }
 import ../testing/drawn { inked_area, inked_length, longest_side, read_path }
+import ../testing/samples { atlas }
 import ../world/lands { Land }
 import ./outline { Coordinate, Outline }
 import ./ready_made
@@ -55,7 +56,7 @@ test "from pole to pole, each map and close-up draws an island at the size that'
 }
 
 fn close_up_of(land: Land, center: Place, map: Projection) -> CloseUp {
-  subject = Island(ready_made.lifted(land), center)
+  subject = Island(ready_made.lifted(atlas, land), center)
   CloseUp(subject, subject.coasts().map(corners => figure.shape(corners)), map)
 }
 
@@ -79,7 +80,7 @@ test "a close-up of a land on a pole is no wider than the map, wherever its isle
 
 test "each map and close-up draws a land and its isles at the size that's printed" {
   set_time_limit(120s)
-  shape = ready_made.lifted(each(Land.all))
+  shape = ready_made.lifted(atlas, each(Land.all))
   for latitude in -90..=90 by 15 {
     for longitude in [-28.0, 130.0, 180.0] {
       expect_true_sizes(Island(shape, Place(longitude, F64(latitude))))

@@ -3,6 +3,7 @@ import ../bench/slider { Slider }
 import ../geometry/sphere { Place }
 import ../wording
 import ../world/lands { Land }
+import ../world/scenery
 import ./comparison
 import ./helm
 import ./outline { Outline }
@@ -26,7 +27,7 @@ pub view Controls() {
     </div>
     <div class="choices lands" role="group" aria-label="Lands">
       for land in Land.all {
-        <Choice title={land.title} shape={ready_made.lifted(land)}/>
+        <Choice title={land.title} shape={ready_made.lifted(scenery.atlas, land)}/>
       }
     </div>
   </div>

@@ -1,5 +1,6 @@
 // The story's way into the experiment.
 import page
+import ../world/scenery
 import ./comparison
 import ./helm
 import ./ready_made
@@ -10,7 +11,7 @@ pub view Demonstration() {
 
     // The keys go on from there. On a phone, this also brings the map up from below the controls.
     Window.focus_match("#island .large", 0)
-    helm.choose(ready_made.lifted(:hrimland))
+    helm.choose(ready_made.lifted(scenery.atlas, :hrimland))
     comparison.pick(:solmara)
     helm.lay_on_top()
   }

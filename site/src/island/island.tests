@@ -1,5 +1,5 @@
 import math
-import ../testing/samples { AnyPlace, AnyTurn }
+import ../testing/samples { AnyPlace, AnyTurn, atlas }
 import ../world/lands { Land }
 import ./ready_made { ReadyMade }
 
@@ -31,8 +31,8 @@ test "a land and its isles move and turn as one rigid thing" (
   land: Land,
   moves: List<(AnyPlace, AnyTurn)>,
 ) {
-  original = lands.coasts_of(land).flat_map(coast => coast)
-  var island = Island(ready_made.lifted(land), Place(0.0, 0.0))
+  original = atlas.coasts_of(land).flat_map(coast => coast)
+  var island = Island(ready_made.lifted(atlas, land), Place(0.0, 0.0))
   for (stop, turn) in moves {
     island.move_to(stop.place())
     island.turn_to(F64(turn))
@@ -62,7 +62,7 @@ test "holding a turned land still by any corner doesn't move it" (
   at: AnyPlace,
   turn: AnyTurn,
 ) {
-  var island = Island(ready_made.lifted(land), at.place())
+  var island = Island(ready_made.lifted(atlas, land), at.place())
   island.turn_to(F64(turn))
   for corner in island.coasts().flat_map(coast => coast) {
     held = Place.under(corner.mix(island.center.vector(), 0.01))

@@ -1,5 +1,5 @@
 // Islands for a reader who'd rather not draw one.
-import ../world/lands { Land }
+import ../world/lands { Atlas, Land }
 import ./outline { Coordinate, Outline }
 
 pub table ReadyMade | title: Str {
@@ -34,4 +34,4 @@ pub fn ReadyMade.outline(self) -> Outline {
   Outline(outline.dots_at(corners)) catch _ { panic("a ready-made island has a flaw") }
 }
 
-pub fn lifted(land: Land) -> Outline { Outline.lifted(lands.coasts_of(land)) }
+pub fn lifted(atlas: Atlas, land: Land) -> Outline { Outline.lifted(atlas.coasts_of(land)) }

@@ -3,17 +3,17 @@ import ../drawing/paths
 import ../geometry/figure
 import ../geometry/sphere { Frame, Place, Vector }
 import ../testing/drawn { cast, is_inked, longest_side, read_path }
-import ../testing/samples { AnyPlace, AnyTurn }
+import ../testing/samples { AnyPlace, AnyTurn, atlas }
 import ./island { Island }
 
 test "a lifted land lies on its original, corner for corner" {
   land = each(Land.all)
-  shape = lifted(land)
+  shape = lifted(atlas, land)
   coasts = Island(shape, shape.origin else panic("it has no place")).coasts()
-  originals = lands.coasts().filter(coast => coast.land == land)
-  expect coasts.map(coast => coast.size) == originals.map(coast => coast.corners.size)
+  originals = atlas.coasts_of(land)
+  expect coasts.map(coast => coast.size) == originals.map(coast => coast.size)
   for i, coast in coasts {
-    for j, corner in coast { expect (corner - originals[i].corners[j]).length() < 1e-12 }
+    for j, corner in coast { expect (corner - originals[i][j]).length() < 1e-12 }
   }
 }
 
@@ -38,13 +38,13 @@ test "a land is inked inside its coasts and nowhere else, however it's put" (
   at: AnyPlace,
   turn: AnyTurn,
 ) {
-  var subject = Island(lifted(land), at.place())
+  var subject = Island(lifted(atlas, land), at.place())
   subject.turn_to(F64(turn))
   expect_ink_inside(subject)
 }
 
 test "a land is inked inside its coasts all the way from pole to pole" {
-  shape = lifted(each(Land.all))
+  shape = lifted(atlas, each(Land.all))
   for latitude in -90..=90 by 3 {
     expect_ink_inside(Island(shape, Place(171.0, F64(latitude))))
   }
@@ -53,7 +53,7 @@ test "a land is inked inside its coasts all the way from pole to pole" {
 // The pole then falls on the coast, in its narrows, and just either side of it.
 test "a land takes the right amount of ink with any of its corners at a pole" {
   set_time_limit(120s)
-  shape = lifted(each(Land.all))
+  shape = lifted(atlas, each(Land.all))
   var subject = Island(shape, Place(0.0, 0.0))
   for corner in shape.coasts.flat_map(coast => coast) {
     subject.turn_to(-corner.x.atan2(corner.y).to_degrees())

@@ -1,4 +1,4 @@
-import ../testing/samples { AnyPlace }
+import ../testing/samples { AnyPlace, atlas }
 import ../world/lands { Land }
 import ./outline { Dot, Outline }
 import ./ready_made { ReadyMade }
@@ -50,5 +50,5 @@ test "the maps keep their promises to the thinnest island, at the poles and the 
 
 test "the maps keep their promises to the lands" (land: Land, at: AnyPlace) {
   set_time_limit(120s)
-  check_promises(Island(ready_made.lifted(land), at.place()))
+  check_promises(Island(ready_made.lifted(atlas, land), at.place()))
 }

@@ -1,6 +1,6 @@
 // Something that lies still, for the island to be compared with.
 import ../geometry/sphere { Place, Vector }
-import ../world/lands { Land }
+import ../world/lands { Atlas, Land }
 import ./island { Island }
 import ./outline { Outline }
 import ./survey { Survey }
@@ -14,8 +14,8 @@ pub type Yardstick {
   surveys: List<Survey>,
 }
 
-pub fn Yardstick.of_land(land: Land) -> Yardstick {
-  coasts = lands.coasts_of(land)
+pub fn Yardstick.of_land(atlas: Atlas, land: Land) -> Yardstick {
+  coasts = atlas.coasts_of(land)
   shape = Outline.lifted(coasts)
   Yardstick {
     land,

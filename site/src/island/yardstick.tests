@@ -1,4 +1,4 @@
-import ../testing/samples { AnyPlace, AnyTurn }
+import ../testing/samples { AnyPlace, AnyTurn, atlas }
 import ./ready_made
 
 test "the share that a map keeping areas prints is also the one that's measured on it" (
@@ -8,8 +8,8 @@ test "the share that a map keeping areas prints is also the one that's measured 
   turn: AnyTurn,
 ) {
   set_time_limit(120s)
-  other = Yardstick.of_land(land)
-  var subject = Island(ready_made.lifted(lifted), at.place())
+  other = Yardstick.of_land(atlas, land)
+  var subject = Island(ready_made.lifted(atlas, lifted), at.place())
   subject.turn_to(F64(turn))
   for i, seen in survey.on_every_map(subject) {
     if seen.map.keeps != :areas { continue }

@@ -5,8 +5,7 @@ import ../geometry/figure
 import ../geometry/sphere { Frame, Vector }
 import ../testing/browser { open_page, scroll_chapters, strokes }
 import ../testing/drawn { cast, is_inked, longest_jump, longest_side, read_path }
-import ../testing/samples { AnyPlace }
-import ../world/lands { Coast }
+import ../testing/samples { AnyPlace, every_coast }
 
 // In radii of the globe, so the narrowest picture is 2 wide. The longest fair stride is 3° of a
 // meridian at the top of Mercator.
@@ -17,11 +16,11 @@ data Probe { place: Place, is_ashore: Bool }
 
 // This never splits anything. It casts the coast onto a plane that touches the globe beside it,
 // where there's no edge and no pole.
-fn probes_of(coast: Coast) -> List<Probe> {
-  var middle = coast.corners[0]
-  for corner in coast.corners[1..] { middle += corner }
+fn probes_of(coast: [Vector]) -> List<Probe> {
+  var middle = coast[0]
+  for corner in coast[1..] { middle += corner }
   frame = Frame.at(Place.under(middle))
-  shadow = frame.all_to_local(coast.corners).map(cast)
+  shadow = frame.all_to_local(coast).map(cast)
   var probes = List<Probe>()
   for latitude in -84..=84 by 12 {
     for longitude in -175..=175 by 14 {
@@ -29,7 +28,7 @@ fn probes_of(coast: Coast) -> List<Probe> {
       vector = place.vector()
 
       // The drawn coast is a little off the true one, so a place on the beach could go either way.
-      if coast.corners.any(corner => (corner - vector).length() < 0.02) { continue }
+      if coast.any(corner => (corner - vector).length() < 0.02) { continue }
       local = frame.to_local(vector)
       probes.push(Probe { place, is_ashore: local.z > 0.0 and is_inked([shadow], cast(local)) })
     }
@@ -43,9 +42,9 @@ fn is_inked_at(shapes: [List<(F64, F64)>], on: Surface, place: Place) -> Bool {
   is_inked(shapes, (point.x, point.y))
 }
 
-fn expect_true_picture(coast: Coast, probes: [Probe], on: Surface, center: Place) {
+fn expect_true_picture(coast: [Vector], probes: [Probe], on: Surface, center: Place) {
   frame = Frame.at(center)
-  traced = figure.shape(frame.all_to_local(coast.corners))
+  traced = figure.shape(frame.all_to_local(coast))
   shapes = read_path(paths.fill(traced, on))
   for shape in shapes { expect longest_side(shape) < longest_stride }
   for line in read_path(paths.line(traced, on)) { expect longest_jump(line) < longest_stride }
@@ -69,7 +68,7 @@ fn is_well_in_view(on: Surface, place: Place) -> Bool {
 
 test "all through the story, each land is inked just where it is, and has no streak" {
   set_time_limit(120s)
-  for coast in lands.coasts() {
+  for coast in every_coast() {
     probes = probes_of(coast)
     for twentieths in 0..=120 {
       expect_true_picture(coast, probes, plot.surface_at(F64(twentieths) / 20.0), Place(0.0, 0.0))
@@ -79,7 +78,7 @@ test "all through the story, each land is inked just where it is, and has no str
 
 test "the globe unrolls with no streak, whichever land it's slit through" {
   set_time_limit(120s)
-  for coast in lands.coasts() {
+  for coast in every_coast() {
     probes = probes_of(coast)
     for tenths in 0..=7 {
       for spin in -180..180 by 30 {
@@ -95,7 +94,7 @@ test "the globe unrolls with no streak, whichever land it's slit through" {
 }
 
 test "a globe has no streak, wherever it's turned to" (center: AnyPlace) {
-  for coast in lands.coasts() {
+  for coast in every_coast() {
     expect_true_picture(coast, probes_of(coast), surface.globe, center.place())
   }
 }

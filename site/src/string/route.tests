@@ -1,7 +1,6 @@
 import ../drawing/paths
 import ../testing/drawn { longest_jump, read_path }
-import ../testing/samples { AnyPlace }
-import ../world/lands
+import ../testing/samples { AnyPlace, every_coast }
 import ./ports { Port }
 
 fn fates(from: Place, to: Place, middle: Middle = 0) -> List<Fate> {
@@ -48,7 +47,7 @@ test "a string to the same place, or to the opposite one, still has a middle" (f
 }
 
 test "every port is on a coast" (port: Port) {
-  corners = lands.coasts().flat_map(coast => coast.corners)
+  corners = every_coast().flat_map(coast => coast)
   expect corners.any(corner => Place.under(corner).km_to(port.place()) < 1.0)
 }
 

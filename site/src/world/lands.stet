@@ -1,6 +1,7 @@
 // The invented continents. Each is a few headlands, joined by a coast that's roughened at random.
 import random
 import ../geometry/sphere { Place, Vector }
+import ./coastline
 
 // The longitude and the latitude say where the name is printed.
 pub table Land | title: Str | longitude: F64 | latitude: F64 {
@@ -61,73 +62,22 @@ fn Land.headlands(self) -> List<List<(Int, Int)>> {
   }
 }
 
-pub data Coast { land: Land, corners: List<Vector> }
+// Every land's coasts. They share one run of random numbers, so they're all made together. That
+// takes a while, so the page does it once, for `scenery.atlas`.
+pub type Atlas { by_land: List<List<List<Vector>>> }
 
-// The seed is fixed, so that every reader sees the same world.
-fn rough_coasts() -> List<Coast> {
-  var rng = random.new(1569), found = List<Coast>()
-  for land in Land.all {
-    for headlands in land.headlands() {
-      var corners = headlands.map(((east, north)) => Place(F64(east), F64(north)).vector())
-      for _ in 0..4 { corners = roughened(corners, edit rng) }
-      found.push(Coast { land, corners })
-    }
-  }
-
-  found
+pub fn Atlas.new() -> Atlas {
+  Atlas { by_land: rough_coasts().map(coasts => coasts.map(coast => coastline.untied(coast))) }
 }
 
 // The corners of the mainland, and then those of each isle.
-pub fn coasts_of(land: Land) -> List<List<Vector>> {
-  rough_coasts().filter(coast => coast.land == land).map(coast => untied(coast.corners))
+pub fn Atlas.coasts_of(self, land: Land) -> read List<List<Vector>> { @by_land[Int(land)] }
+
+// The seed is fixed, so that every reader sees the same world.
+fn rough_coasts() -> List<List<List<Vector>>> {
+  var rng = random.new(1569)
+  Land.all.map(land => land.headlands().map(headlands => {
+    corners = headlands.map(((east, north)) => Place(F64(east), F64(north)).vector())
+    coastline.roughened(corners, edit rng)
+  }))
 }
-
-// Detail that's finer than this would be too small to see.
-const shortest_side = 0.02
-
-// Puts a corner in the middle of each side, a little way inland or out to sea.
-fn roughened(corners: [Vector], edit rng: random.Rng) -> List<Vector> {
-  var rough = List<Vector>()
-  for i, from in corners {
-    to = corners[(i + 1) % corners.size]
-    rough.push(from)
-    if (to - from).length() < shortest_side { continue }
-    sideways = from.cross(to) * (rng.float() - 0.5) * 0.55
-    rough.push((from.mix(to, 0.5) + sideways).normalize_or_zero())
-  }
-
-  rough
-}
-
-// Roughening can twist a narrow headland over itself. Going round the loop the other way unties it
-// and moves no corner. It also shortens the coast, so the knots have to run out.
-fn untied(take corners: List<Vector>) -> List<Vector> {
-  size = corners.size
-  while first_knot(corners) is some((earlier, later)) {
-    is_loop_between = (later - earlier) * 2 < size
-    (first, last) = if is_loop_between { (earlier + 1, later) } else { (later + 1, earlier + size) }
-    for i in 0..(last - first + 1) / 2 { corners.swap((first + i) % size, (last - i) % size) }
-  }
-
-  corners
-}
-
-// Two sides that cross, by the corners that they start from. A coast is within one hemisphere, so
-// it's enough that each has its ends on both sides of the other's great circle.
-fn first_knot(corners: [Vector]) -> (Int, Int)? {
-  for later in 2..corners.size {
-    next = (later + 1) % corners.size
-    (c, d) = (corners[later], corners[next])
-    axis = c.cross(d)
-    for earlier in 0..later - 1 {
-      (a, b) = (corners[earlier], corners[earlier + 1])
-      if earlier != next and straddles(axis, a, b) and straddles(a.cross(b), c, d) {
-        return (earlier, later)
-      }
-    }
-  }
-
-  none
-}
-
-fn straddles(axis: Vector, a: Vector, b: Vector) -> Bool { axis.dot(a) * axis.dot(b) < 0.0 }

@@ -3,16 +3,14 @@ import ../drawing/paths
 import ../geometry/figure
 import ../geometry/sphere { Frame }
 import ../testing/drawn { cast, is_inked, read_path }
-
-pub fn coasts() -> List<Coast> {
-  Land.all.flat_map(land => coasts_of(land).map(corners => Coast { land, corners }))
-}
+import ../testing/samples { atlas, every_coast }
 
 // This is Gall–Peters's ink as a browser would fill it, added up in thin upright strips. A loop
 // counts once here, whichever way round it goes.
 fn ink_of(land: Land) -> F64 {
-  shapes =
-    read_path(paths.fills(coasts_of(land).map(coast => figure.shape(coast)), :flat(:gall_peters)))
+  shapes = read_path(
+    paths.fills(atlas.coasts_of(land).map(coast => figure.shape(coast)), :flat(:gall_peters))
+  )
   width = 0.001
   var area = 0.0
   for strip in -2222..2222 {
@@ -37,7 +35,7 @@ fn ink_of(land: Land) -> F64 {
 }
 
 fn area_of(land: Land) -> F64 {
-  math.sum_of(coasts_of(land), corners => sphere.area_inside(corners))
+  math.sum_of(atlas.coasts_of(land), corners => sphere.area_inside(corners))
 }
 
 test "every land's true area is what its ink covers" {
@@ -57,7 +55,7 @@ fn side_on_board(coast: [Vector], start: Int, frame: Frame) -> (Spot, Spot) {
 }
 
 test "no coast crosses or touches itself or another" {
-  all = Land.all.flat_map(coasts_of)
+  all = every_coast()
   for own, coast in all {
     for i, corner in coast {
       frame = Frame.at(Place.under(corner))
@@ -80,12 +78,11 @@ test "no coast crosses or touches itself or another" {
 }
 
 test "untying moves no corner, and changes only the sides at a knot" {
-  rough = rough_coasts()
-  new_sides = coasts().map(coast => {
-    was = rough.first_where(other => other.corners.has(coast.corners[0]))?.corners
-      else panic("it's new")
-    expect coast.corners.size == was.size and was.all(corner => coast.corners.has(corner))
-    places = coast.corners.map(corner => was.find(corner) else panic("it's new"))
+  rough = rough_coasts().flat_map(coasts => coasts)
+  new_sides = every_coast().map(coast => {
+    was = rough.first_where(other => other.has(coast[0])) else panic("it's new")
+    expect coast.size == was.size and was.all(corner => coast.has(corner))
+    places = coast.map(corner => was.find(corner) else panic("it's new"))
     steps =
       List.filled_by(was.size, i => (places[(i + 1) % was.size] - places[i]).floor_mod(was.size))
 

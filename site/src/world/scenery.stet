@@ -4,11 +4,11 @@ import vectors { vec3 }
 import ../geometry/figure { Figure }
 import ../geometry/projection { Projection }
 import ../geometry/sphere { Frame, Place, Vector }
-import ./lands { Land }
+import ./lands { Atlas, Land }
 
 pub data Scenery { lands: List<(Land, List<Figure>)>, grid: List<Figure>, equator: Figure }
 
-live coasts = Land.all.map(lands.coasts_of)
+pub live atlas = Atlas()
 
 live grid =
   List.filled_by(12, i => meridian(F64(i) * 30.0)) + [-60.0, -30.0, 30.0, 60.0].map(parallel)
@@ -20,14 +20,14 @@ pub live fixed = centered_on(Place(0.0, 0.0))
 pub fn centered_on(center: Place) -> Scenery {
   frame = Frame.at(center)
   Scenery {
-    lands: Land.all.map(land => (land, figure.shapes_in(frame, @coasts[Int(land)]))),
+    lands: Land.all.map(land => (land, figure.shapes_in(frame, @atlas.coasts_of(land)))),
     grid: @grid.map(line => figure.line(frame.all_to_local(line))),
     equator: figure.line(frame.all_to_local(parallel(0.0))),
   }
 }
 
 pub fn true_area(land: Land) -> F64 {
-  math.sum_of(@coasts[Int(land)], corners => sphere.area_inside(corners))
+  math.sum_of(@atlas.coasts_of(land), corners => sphere.area_inside(corners))
 }
 
 pub fn area_on(land: Land, map: Projection) -> F64 {
