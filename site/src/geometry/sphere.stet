@@ -1,4 +1,5 @@
 // Places, distances and areas on a globe. Lengths are in radii of the globe unless they say km.
+import math
 import vectors { Vec3, vec3 }
 
 // The invented world is the size of the Earth, so that its figures mean something to a reader.
@@ -57,6 +58,30 @@ pub fn area_inside(corners: [Vector]) -> F64 {
 // This is Van Oosterom and Strackee's formula for a triangle on a sphere.
 fn signed_area(a: Vector, b: Vector, c: Vector) -> F64 {
   2.0 * a.dot(b.cross(c)).atan2(1.0 + a.dot(b) + b.dot(c) + c.dot(a))
+}
+
+// The area inside several coasts together, such as a mainland's and its isles'.
+pub fn total_area(coasts: [List<Vector>]) -> F64 {
+  math.sum_of(coasts, corners => area_inside(corners))
+}
+
+// The place that the ground inside those coasts balances on.
+pub fn balance_point(coasts: [List<Vector>]) -> Place {
+  var total = vec3(0.0, 0.0, 0.0)
+  for corners in coasts { total += moment_inside(corners) }
+  Place.under(total)
+}
+
+// Points to the middle of the ground inside a coast, and is longer the more of that there is.
+fn moment_inside(corners: [Vector]) -> Vector {
+  var moment = vec3(0.0, 0.0, 0.0)
+  for i, from in corners {
+    to = corners[(i + 1) % corners.size]
+    moment += from.cross(to).normalize_or_zero() * angle_between(from, to)
+  }
+
+  // A coast that's drawn clockwise gives the opposite side of the globe.
+  moment * moment.dot(corners[0]).sign()
 }
 
 pub fn square_km(area: F64) -> F64 { area * radius_km * radius_km }

@@ -4,7 +4,6 @@
 // center. A straight line on the board is then a shortest route on the globe, so a coast that
 // doesn't cross itself on one doesn't on the other.
 import json { Json }
-import math
 import vectors { vec3 }
 import ../geometry/sphere { Frame, Place, Vector }
 
@@ -43,7 +42,7 @@ pub fn Outline.new(dots: [Dot]) -> Outline {
   corners = dots.map(on_globe)
   area = sphere.area_inside(corners)
   if sphere.square_km(area) < F64(least_square_km) { fail Flaw.too_small }
-  frame = Frame.at(balance_point([corners]))
+  frame = Frame.at(sphere.balance_point([corners]))
   Outline { coasts: [frame.all_to_local(corners)], area }
 }
 
@@ -51,11 +50,11 @@ pub fn Outline.new(dots: [Dot]) -> Outline {
 pub fn Outline.lifted(coasts: [List<Vector>]) -> Outline {
   require coasts.size >= 1, coasts.all(coast => coast.size >= 3)
 
-  origin = balance_point(coasts)
+  origin = sphere.balance_point(coasts)
   frame = Frame.at(origin)
   Outline {
     coasts: coasts.map(corners => frame.all_to_local(corners)),
-    area: math.sum_of(coasts, corners => sphere.area_inside(corners)),
+    area: sphere.total_area(coasts),
     origin,
   }
 }
@@ -65,24 +64,6 @@ pub fn Outline.corner_count(self) -> Int { @coasts.sum(coast => coast.size) }
 fn on_globe(dot: Dot) -> Vector {
   (right, up) = (F64(dot.x - board_size / 2), F64(board_size / 2 - dot.y))
   vec3(right * km_per_unit, up * km_per_unit, sphere.radius_km).normalize_or_zero()
-}
-
-fn balance_point(coasts: [List<Vector>]) -> Place {
-  var total = vec3(0.0, 0.0, 0.0)
-  for corners in coasts { total += moment_inside(corners) }
-  Place.under(total)
-}
-
-// Points to the middle of the ground inside a coast, and is longer the more of that there is.
-fn moment_inside(corners: [Vector]) -> Vector {
-  var moment = vec3(0.0, 0.0, 0.0)
-  for i, from in corners {
-    to = corners[(i + 1) % corners.size]
-    moment += from.cross(to).normalize_or_zero() * sphere.angle_between(from, to)
-  }
-
-  // A coast that's drawn clockwise gives the opposite side of the globe.
-  moment * moment.dot(corners[0]).sign()
 }
 
 // Two sides of the closed coast that meet and aren't neighbors, by the corners that they start

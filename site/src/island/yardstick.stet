@@ -2,7 +2,6 @@
 import ../geometry/sphere { Place, Vector }
 import ../world/lands { Atlas, Land }
 import ./island { Island }
-import ./outline { Outline }
 import ./survey { Survey }
 
 pub type Yardstick {
@@ -16,13 +15,13 @@ pub type Yardstick {
 
 pub fn Yardstick.of_land(atlas: Atlas, land: Land) -> Yardstick {
   coasts = atlas.coasts_of(land)
-  shape = Outline.lifted(coasts)
+  true_area = sphere.total_area(coasts)
   Yardstick {
     land,
     coasts,
-    center: shape.origin else panic("a land has a place"),
-    true_area: shape.area,
-    surveys: survey.of_coasts(coasts, shape.area),
+    center: sphere.balance_point(coasts),
+    true_area,
+    surveys: survey.of_coasts(coasts, true_area),
   }
 }
 

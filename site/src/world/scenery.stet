@@ -26,9 +26,7 @@ pub fn centered_on(center: Place) -> Scenery {
   }
 }
 
-pub fn true_area(land: Land) -> F64 {
-  math.sum_of(@atlas.coasts_of(land), corners => sphere.area_inside(corners))
-}
+pub fn true_area(land: Land) -> F64 { sphere.total_area(@atlas.coasts_of(land)) }
 
 pub fn area_on(land: Land, map: Projection) -> F64 {
   math.sum_of(@fixed.lands[Int(land)].1, shape => shape.area_on(map) else F64.infinity())
