@@ -1,5 +1,6 @@
 import math { pi }
 import ../island/outline { Outline }
+import ../island/plane
 import ../testing/drawn { is_inked }
 import ../testing/samples { AnyPlace, every_coast }
 
@@ -52,11 +53,11 @@ fn is_well_within_hemisphere(corners: [Vector]) -> Bool {
 }
 
 test "every land, and an island that fills the whole board, is small enough to trace" {
-  largest = Outline(outline.dots_at([
+  largest = Outline(plane.dots_at([
     (0, 0),
-    (outline.board_size, 0),
-    (outline.board_size, outline.board_size),
-    (0, outline.board_size),
+    (plane.board_size, 0),
+    (plane.board_size, plane.board_size),
+    (0, plane.board_size),
   ]))
   expect is_well_within_hemisphere(largest.coasts[0])
   for coast in every_coast() { expect is_well_within_hemisphere(coast) }

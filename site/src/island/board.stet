@@ -1,5 +1,6 @@
 // The patch of sea that an island is drawn on, with a pointer or with the keys.
-import ./outline { Dot, board_size }
+import ./outline
+import ./plane { Dot, board_size }
 import ./sketch { Sketch }
 
 const key_step = 25

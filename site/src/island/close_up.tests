@@ -4,7 +4,8 @@ import ../geometry/sphere { Place }
 import ../testing/drawn { inked_area, inked_length, longest_side, read_path }
 import ../testing/samples { atlas }
 import ../world/lands { Land }
-import ./outline { Coordinate, Outline }
+import ./outline { Outline }
+import ./plane { Coordinate }
 import ./ready_made
 import ./survey
 
@@ -46,7 +47,7 @@ const spiral: List<(Coordinate, Coordinate)> = [
 
 test "from pole to pole, each map and close-up draws an island at the size that's printed" {
   set_time_limit(120s)
-  shape = Outline(outline.dots_at(each(smallest, thinnest, largest, spiral)))
+  shape = Outline(plane.dots_at(each(smallest, thinnest, largest, spiral)))
   for latitude in -90..=90 {
     if latitude.abs() < 80 and latitude % 5 != 0 { continue }
     for longitude in [-28.0, 171.0, 180.0] {

@@ -1,4 +1,5 @@
 import ../geometry/sphere
+import ./plane { dots_at }
 
 test "a square that's 800 km on the board is a little less on the globe" {
   square = Outline(dots_at([(250, 250), (350, 250), (350, 350), (250, 350)]))

@@ -1,6 +1,7 @@
 // Islands for a reader who'd rather not draw one.
 import ../world/lands { Atlas, Land }
-import ./outline { Coordinate, Outline }
+import ./outline { Outline }
+import ./plane { Coordinate }
 
 pub table ReadyMade | title: Str {
   cat               | "Cat"
@@ -31,7 +32,7 @@ pub fn ReadyMade.outline(self) -> Outline {
     :square => square_corners
   }
 
-  Outline(outline.dots_at(corners)) catch _ { panic("a ready-made island has a flaw") }
+  Outline(plane.dots_at(corners)) catch _ { panic("a ready-made island has a flaw") }
 }
 
 pub fn lifted(atlas: Atlas, land: Land) -> Outline { Outline.lifted(atlas.coasts_of(land)) }

@@ -1,6 +1,6 @@
 // An island that's being drawn, by clicking its corners or by tracing it freehand.
 import json { Json }
-import ./outline { Dot }
+import ./plane { Dot }
 
 pub const most_corners = 600
 
@@ -32,7 +32,7 @@ fn is_near(known: Dot?, dot: Dot) -> Bool {
 // twentieth of the land, it's a real tangle, and is left for her to see and mend.
 pub fn Sketch.coast(self) -> List<Dot> {
   var kept = @dots, lost_corners = 0, lost_land = 0
-  while outline.first_crossing(kept) is some((earlier, later)) {
+  while plane.first_crossing(kept) is some((earlier, later)) {
     (smaller, larger) = loops_at(kept, earlier, later)
     lost_corners += smaller.size - 1
     lost_land += most_land(smaller)
@@ -53,7 +53,7 @@ fn loops_at(dots: [Dot], earlier: Int, later: Int) -> (List<Dot>, List<Dot>) {
 
 // Where the side from `a` to `b` meets the side from `c` to `d`, to the nearest dot.
 fn meeting_of(a: Dot, b: Dot, c: Dot, d: Dot) -> Dot {
-  (before, after) = (outline.turn(c, d, a).abs(), outline.turn(c, d, b).abs())
+  (before, after) = (plane.twice_area(c, d, a).abs(), plane.twice_area(c, d, b).abs())
   whole = before + after
 
   // Sides that lie along each other share the middle two of their ends.
@@ -69,5 +69,5 @@ fn most_land(ring: [Dot]) -> Int { fan(ring).sum(triangle => triangle.abs()) }
 
 // Twice the signed area of each triangle between the first corner and a side.
 fn fan(ring: [Dot]) -> List<Int> {
-  List.filled_by(ring.size, i => outline.turn(ring[0], ring[i], ring[(i + 1) % ring.size]))
+  List.filled_by(ring.size, i => plane.twice_area(ring[0], ring[i], ring[(i + 1) % ring.size]))
 }

@@ -13,8 +13,8 @@ fn from_middle(x: F64, y: F64) -> Dot {
 }
 
 test "a double click, or a click back on the first corner, adds no corner" {
-  clicks = outline.dots_at([(100, 100), (500, 100), (500, 101), (300, 500), (103, 98)])
-  expect sketch_of(clicks).coast() == outline.dots_at([(100, 100), (500, 100), (300, 500)])
+  clicks = plane.dots_at([(100, 100), (500, 100), (500, 101), (300, 500), (103, 98)])
+  expect sketch_of(clicks).coast() == plane.dots_at([(100, 100), (500, 100), (300, 500)])
 }
 
 test "a freehand loop that overshoots its start is still an island" {
@@ -38,7 +38,7 @@ test "a figure of eight isn't cut down to one of its halves" {
 
 test "a coast is either untangled or left as it was drawn" (dots: List<Dot>) {
   sketch = sketch_of(dots)
-  expect sketch.coast() == sketch.dots or outline.first_crossing(sketch.coast()) is none
+  expect sketch.coast() == sketch.dots or plane.first_crossing(sketch.coast()) is none
 }
 
 test "a scribble stops growing once the sketch is full" {
@@ -47,11 +47,11 @@ test "a scribble stops growing once the sketch is full" {
 }
 
 test "a last click that just misses the first corner doesn't cost half of the island" {
-  square = sketch_of(outline.dots_at([
+  square = sketch_of(plane.dots_at([
     (50, 50), (550, 50), (550, 200), (550, 300), (550, 550), (300, 550), (50, 550), (60, 38),
   ]))
 
-  expect square.coast() == outline.dots_at([
+  expect square.coast() == plane.dots_at([
     (60, 50), (550, 50), (550, 200), (550, 300), (550, 550), (300, 550), (50, 550),
   ])
 }
@@ -62,7 +62,7 @@ test "a large loop isn't cut off for having few corners" {
     from_middle(50.0 * angle.cos() - 200.0, 50.0 * angle.sin())
   })
 
-  eight = sketch_of(traced + outline.dots_at([(400, 580), (590, 300), (400, 20)]))
+  eight = sketch_of(traced + plane.dots_at([(400, 580), (590, 300), (400, 20)]))
   expect eight.coast() == eight.dots
 }
 
@@ -98,11 +98,11 @@ test "a coast encloses very nearly the land that was drawn" (seed: u32) {
 }
 
 test "a coast that runs back over its first side is closed along it" {
-  ring = outline.dots_at([
+  ring = plane.dots_at([
     (200, 100), (400, 100), (500, 200), (500, 400), (400, 500), (200, 500), (100, 400), (100, 100),
   ])
 
-  coast = sketch_of(ring + outline.dots_at([(300, 100)])).coast()
+  coast = sketch_of(ring + plane.dots_at([(300, 100)])).coast()
   expect Outline(coast).area.is_near(Outline(ring).area, 1e-12)
 }
 
@@ -115,7 +115,7 @@ test "a steady hand's loop is untangled, though it overshoots by up to a sixth o
       ring.add(from_middle(radius * (F64(i) / 10.0).cos(), radius * (F64(i) / 10.0).sin()))
     }
 
-    if outline.first_crossing(ring.coast()) is not none { tangled += 1 }
+    if plane.first_crossing(ring.coast()) is not none { tangled += 1 }
   }
 
   expect tangled == 0

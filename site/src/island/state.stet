@@ -5,7 +5,8 @@ import storage
 import ../geometry/figure
 import ../geometry/sphere { Place }
 import ./island { Island }
-import ./outline { Dot, Outline }
+import ./outline { Outline }
+import ./plane { Dot }
 import ./ready_made { ReadyMade }
 import ./sketch
 import ./survey

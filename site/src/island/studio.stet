@@ -6,7 +6,8 @@ import widgets/dialog
 import ../wording
 import ./board { Board }
 import ./helm
-import ./outline { Dot, Outline }
+import ./outline { Outline }
+import ./plane { Dot }
 import ./sketch { Sketch }
 import ./state
 

@@ -1,6 +1,7 @@
 import ../testing/samples { AnyPlace, atlas }
 import ../world/lands { Land }
-import ./outline { Dot, Outline }
+import ./outline { Outline }
+import ./plane { Dot }
 import ./ready_made { ReadyMade }
 
 fn check_promises(subject: Island) {
@@ -40,7 +41,7 @@ test "the maps keep their promises to the ready-made islands" (shape: ReadyMade,
 }
 
 test "the maps keep their promises to the thinnest island, at the poles and the edge" {
-  sliver = Outline(outline.dots_at([(0, 0), (600, 586), (600, 600)]))
+  sliver = Outline(plane.dots_at([(0, 0), (600, 586), (600, 600)]))
   for latitude in -90..=90 {
     for longitude in [0.0, 171.0, -180.0] {
       check_promises(Island(sliver, Place(longitude, F64(latitude))))
