@@ -25,7 +25,16 @@ h2 { margin-bottom: 0.4rem; font-size: 2rem; line-height: 1.1 }
 .map { display: flex; flex-direction: column; gap: 0.4rem; padding: 0.4rem 0.7rem 0.6rem; border-radius: 0.6rem; outline: none; background: var(--panel) }
 .map header { position: relative; display: flex; flex-wrap: wrap; align-items: center; gap: 0.1rem 0.5rem; min-height: 1.6rem; padding-right: 1.2rem }
 .map header button { position: absolute; top: -0.1rem; right: -0.4rem; color: var(--faded) }
-.map footer { container-type: inline-size; font-size: 0.76rem; line-height: 1.3 }
+
+/* Each experiment counts the room for its readings in these lines. */
+.map footer {
+  --reading-leading: 1.3;
+  --reading-line: calc(var(--reading-leading) * 1em);
+  container-type: inline-size;
+  font-size: 0.76rem;
+  line-height: var(--reading-leading);
+}
+
 h3 { font-size: clamp(0.92rem, 1.3vw, 1.2rem) }
 
 .large { grid-area: 1 / 1 / 3 / 3; padding: 0.7rem 1rem 0.8rem }

@@ -1,10 +1,17 @@
 /* There's room for the longest reading, so that none resizes a map in the middle of a drag. It can
-   still grow, for a wider font. The widths are in ems, since the large map's lettering is larger. */
-.reading { display: flex; align-items: center; gap: 0.8em; min-height: calc(4.4em + var(--share-line, 0em)) }
-
-/* A narrow reading wraps, and then has no line to spare for a share. */
-@container (max-width: 23em) {
-  .has-share { --share-line: 1.3em }
+   still grow, for a wider font. The room is the "×" figure's height, and then the most lines that
+   each part takes. So if you reword a part, change its count at each width where it now wraps
+   differently. The widths are in ems, since the large map's lettering is larger. */
+.reading {
+  --figure-height: 1.8em;
+  --area-lines: 0; /* "looks like 24.1 million km²", which fits beside the figure */
+  --share-lines: 1; /* "Looks 94% of Solmara" */
+  --detail-lines: 1; /* "Angles off by up to 92° · split" */
+  --lines: calc(var(--area-lines) + var(--share-lines) + var(--detail-lines));
+  display: flex;
+  align-items: center;
+  gap: 0.8em;
+  min-height: calc(var(--figure-height) + var(--lines) * var(--reading-line));
 }
 
 svg { flex: none; width: 4.3em; height: 4.3em; padding: 0.3em; overflow: visible; border-radius: 0.35rem; background: var(--night) }
@@ -16,30 +23,38 @@ span { display: inline-block }
 .share { color: var(--gold); font-weight: 600 }
 .detail { color: var(--faded) }
 
+/* A phone has a little more to spare. */
 @media (max-width: 700px) {
-  .reading { align-items: start; gap: 0.5em; min-height: calc(4.6em + var(--share-line, 0em)) }
+  .reading { --figure-height: 2em; align-items: start; gap: 0.5em }
 }
 
+/* A long area drops below the figure. A wider reading keeps a line for the share even when it has
+   none, since the close-up is that high anyway, but from here on that line would be wasted. */
+@container (max-width: 23em) {
+  .reading { --area-lines: 1 }
+  .reading:not(.has-share) { --share-lines: 0 }
+}
+
+/* The close-up shrinks into the corner, and the figure's line grows to clear it. */
 @container (max-width: 20.75em) {
-  .reading { position: relative; align-items: start; min-height: calc(7em + var(--share-line, 0em)) }
+  .reading { --figure-height: 3.1em; position: relative; align-items: start }
   svg { position: absolute; right: 0; height: 2.9em }
   b { display: block; line-height: 1.75 }
 }
 
-/* From this width on, the line about angles doesn't wrap. */
-@container (15.75em < width <= 20.75em) {
-  .reading { min-height: calc(5.7em + var(--share-line, 0em)) }
+@container (max-width: 15.75em) {
+  .reading { --detail-lines: 2 }
 }
 
-/* On a narrow phone the share wraps too, and then so does the area. */
 @container (max-width: 13.75em) {
-  .has-share { --share-line: 2.6em }
+  .reading { --share-lines: 2 }
 }
 
 @container (max-width: 12em) {
-  .reading { min-height: calc(8.3em + var(--share-line, 0em)) }
+  .reading { --area-lines: 2 }
 }
 
+/* Beside a square map, the close-up is large and the words go under it. */
 @container beside-map (min-width: 0) {
   .reading { flex-direction: column; align-items: stretch; height: 19rem }
   svg { position: static; width: 100%; height: 10rem; padding: 0.8em }
