@@ -1,72 +1,86 @@
 # Flattening the Globe
 
-A web page that shows what six map projections do to area, shape and shortest routes. It runs in the browser, with no server. It's written in Stet, whose pages are experimental, and has been tried only in Chromium.
+This web page shows what six map projections do to area, shape and shortest routes. It's for anyone who has wondered why northern lands look huge on a wall map. It has three parts:
 
-- **Scroll,** and a globe with invented continents unrolls into one map after another.
-- **Slide an island.** Draw one, or take the cat, and drag it on any map or on the globe. Each map shows how big it looks and how far its angles are bent. The last island that you launched is kept in your browser, and so is an unfinished sketch.
-- **Lay one land on another.** Lift any of the six lands with its isles, turn it, and compare it with a land or with a copy that you've left behind. The panel gives its true share of the other, and each map the share that it seems to have. None of this outlasts a reload.
-- **Stretch a string** between two ports, or drag its pins anywhere. Each map shows it bending or breaking, and how much longer a ruler's straight line would be.
-- **Choose the middle** of the string's six maps with a slider, or center them on the string. The readings, the rulers and dragging go by the maps as they're drawn, and printed longitudes stay the true ones. A reload brings back 0°.
+- **In the story,** a globe with invented continents unrolls into one map after another as you scroll.
+- **In "Slide an island",** you draw an island, take a ready-made one or lift one of the six lands. You can drag it on any map or on the globe, turn it, and lay it on another land. Each map says how big it looks and how far its angles are bent.
+- **In "Stretch a string",** you tie a string between two ports, or drag its pins anywhere. Each map shows it bending or breaking, and says how much longer a ruler's straight line would be. You can also choose the longitude that's in the middle of these maps.
 
-The drawing board, the buttons, the lists and the sliders for the island, the pins and the middle all work from the keyboard. The story's globe stops when it has the focus, and the left and right arrows turn it.
+The page runs in the browser, with no server. It's written in Stet, whose pages are experimental, and it has been tried only in Chromium.
 
-    stet run --watch    # serves the page, and needs Node 22.15 or later
-    stet test           # runs the tests, some of them in Chromium
+## Try it
+
+You need Stet, and Node 22.15 or later. Run this in the project's top folder:
+
+    stet run
+
+1. Open http://127.0.0.1:8080, and press **Slide an island** at the top of the page.
+2. Press **Square**. Its true area is 5.56 million km², and it has 4 corners.
+3. Press **North**. The island sails to 60° N, 28° W, and its true area and its corners stay the same.
+
+Mercator now says "×4.33 looks like 24.1 million km²". Gall–Peters and Mollweide keep areas, so they say "×1.00 looks like 5.56 million km²".
+
+These are the other commands:
+
+    stet run --watch    # serves the page, and reloads it as you edit
+    stet test           # runs the tests, some of them in Chromium, in several minutes
     stet prove          # proves the claims
     stet release        # writes the site to site/dist
 
-## The rules that it keeps
+## The rules
 
-Two gaps are shared by all of these rules:
-- **The proofs are about what the page works out, and not what it shows.** That it draws and prints those answers is only tested. So is that each control asks for the right thing, such as the place that a drag, a slider or a voyage sends the island to.
-- **The proofs about the controls rely on Stet's experimental model of a page.** The compiler checks which controls can change the island, the comparison and the middle. A new function in island/state.stet, island/comparison.stet or string/state.stet could get round that check.
+The rules in bold must always hold. The others settle what SPEC.md leaves open.
 
-**Moving or turning an island never changes its true area or its number of corners, and never shifts an isle against its mainland.**
-- Proved: no drag, canceled drag, slider or voyage changes the island's outline, its true area or its number of corners. One formula places every corner on the globe, for the isles and the mainland alike.
-- Checked by the compiler: only the islands' buttons, the drawing dialog and the story's button can choose another island.
-- Only tested: that the area was measured correctly, and that the formula keeps distances, so the corners still enclose that area. Also that the Turn slider turns the island clockwise and leaves it in its place, that a drag keeps its turn, and that a lifted land lies on its original.
+### The maps and the world
 
-**Scrolling the page never changes where the island ends up, or its turn.** A browser tells the page that a touch was only a scroll by canceling it.
-- Proved: a press, a drag or a cancel never ends a voyage or changes where it's bound, and none of them turns the island. Letting go of the island does end its voyage. A cancel puts back an island that has only been dragged since the press.
-- Only tested: that a voyage waits while the island is held and then goes on to its end, and that a swipe from a slider leaves that alone. The tests really scroll from each map, the globe and each of the island's sliders, with Chromium's emulated touch.
+- **A map is described as preserving area or angles only when its projection does.** A picture that's partway between two maps has no label.
+- **Shapes that cross the map's edge are split there, with no streak across the page.**
+- **No coast of the world crosses itself or another, and a land's true area is the area that its ink covers.**
+- The world is the size of the Earth. All six maps start from a globe of one size, and an apparent area is measured at that globe's scale. So it can be under ×1, as in the middle of the Winkel tripel.
+- Mercator is cut off at 85°. The part of an island that runs off it still counts, and an island over a pole is ×∞. Its close-up then stops about ten meters from the pole.
 
-**The true share never changes as the island moves or turns, and a map that keeps areas prints exactly that share.**
-- Proved: the true share depends only on the island's outline and on what it's compared with, and no move changes either. A map that's labeled "Keeps areas" is given that very number as its share, in place of a measurement.
-- Only tested: that the true share is the right figure, and that measuring a land on those maps gives the same to one part in 10,000. The other maps' shares, every map's "×" figure and the story's bars are measured, and are only tested too.
+### Moving the island
 
-**Moving the island never moves or changes the copy or the world's lands.**
-- Proved: no drag, canceled drag, slider or voyage changes the copy or the land that the island is compared with.
-- Checked by the compiler: only the controls for comparing can leave a copy. Only they and the story's button can pick something else to compare with.
-- Only tested: that the world's lands stay as they were. They come from a fixed seed, and nothing stores them where they could be changed.
+- **Moving or turning an island never changes its true area or its number of corners, and never shifts an isle against its mainland.**
+- **Scrolling the page never changes where the island ends up, or its turn.**
+- An island keeps its turn from north as it moves, and passes over land. So if it's pulled off a pole by its far side, it swings round. A spot that's far to the east or west of its balance point can't reach a pole, so it follows the pointer as nearly as it can.
+- A press on the sea calls the island over only if it's further out than every corner, isles included. A nearer press holds the island by that spot, and a swipe that starts on the island is a drag.
+- A voyage, such as the one that "North" starts, waits while a map or the globe is pressed. A tap or a drag then ends it, and a touch that scrolls or is interrupted lets it go on. One that's asked for during the press sails until the pointer next moves. Each of the island's sliders ends a voyage, and that includes Turn.
+- A land is lifted with its isles. That ends any drag or voyage, so that it lies on its original. Any other island takes the last one's place and carries on, and if that was on its way home, it makes for its own.
+- A land is "split" only when the edge cuts one of its coasts, and "runs off the map" may hide that word. If the edge passes between the mainland and an isle, the close-up still brings them together.
 
-**Changing the maps' middle never moves a pin on the globe or changes the string's length.**
-- Proved: setting the middle, or centering it on the string, leaves both pins and the length exactly as they were. Moving a pin, or picking a port or a route, leaves the middle as it was.
-- Checked by the compiler: only the middle's slider and its button can set it.
-- Only tested: that those two controls do nothing else, that centering finds the right longitude, and that the maps, the rulers and a drag go by the middle.
+### Comparing the island
 
-**With the middle back at 0°, every map and reading is just as it was.**
-- Proved: the middle becomes exactly the number that it's set to. The pins, the Ruler switch and any drag that's under way stay as they were.
-- Only tested: that the maps and the readings then come out the same.
+- **The true share never changes as the island moves or turns, and a map that keeps areas prints exactly that share.**
+- **Moving the island never moves or changes the copy or the world's lands.**
+- The island can be compared with a land, or with a copy that you've left behind. "The copy" is in the list only while there is one.
+- The panel gives the island's true share of the other, and each map gives the share that it seems to have. A share that rounds to 10.0% reads "10%".
+- A lifted land, a turn and a comparison don't outlast a reload.
 
-**Shapes that cross the map's edge are split there, with no streak across the page.** A coast or a string is first traced as points of longitude and latitude, then split into pieces, and then drawn on a map. The splitting is proved, and the tracing and the drawing are only tested.
-- Proved of every piece: it stays between the map's two sides, and no step in it covers more than 3° of longitude or of latitude. Traced points are joined the short way round, with no detour.
-- Proved of a line: splitting it loses nothing and adds nothing. It breaks only at the edge, and goes on from the same latitude on the other side.
-- Proved of a filled shape: its pieces have all of its coast, just once, and add only the cut along the edge. Each piece ends where it began. A coast that circles a pole is first closed by way of the pole that it comes nearer to.
-- Not proved: that the nearer pole is the one inside the coast. That needs a shape that's well within a hemisphere, and a test finds that the lands and the whole drawing board are.
-- Only tested: that tracing visits every corner by shortest routes, that the ink falls inside the coast, and that the string joins its pins. Tests look for streaks or misplaced ink all through the story, in lifted lands at many places and turns, and in the lands and the grid at all 361 middles. An island's ink is within about 3% of its printed size from pole to pole.
+### Drawing an island
 
-**A map says "Breaks at the edge" only when the string really crosses its edge.** A string that goes right over a pole runs unbroken along the top or the bottom, from one pin's meridian to the other's, whatever the middle. It still runs off Mercator.
-- Proved: only that a traced line is broken nowhere but at the edge, as above.
-- Only tested: which way the string is traced, and the reading. Both are compared with a model that goes by the pins' meridians, for generated strings, and for strings over each pole from every meridian and with every middle.
+- A drawn island needs 3 to 600 corners and 100,000 km², and its coast can't cross itself. A coast's length has no limit, and the page needs no shape that's larger than its own lands.
+- Small loops, such as a hand's overshoot, are cut off as it's drawn, unless they'd take over a quarter of its corners or a twentieth of its land.
+- The browser keeps the last island that you launched and any unfinished sketch, and its tabs share both. The dialog says when a launch will replace that island.
 
-**No coast of the world crosses itself or another, and a land's true area is the area that its ink covers.** None of this is proved.
-- Only tested: the world is fixed, so the tests try every side of every coast against the others. Each land's ink on Gall–Peters, filled as a browser fills it, is within 0.05% of its true area.
+### The string
 
-**A map is described as preserving area or angles only when its projection does.** None of this is proved.
-- Only tested: the labels come from one table. The tests measure each projection at every 5°, and require a label exactly when the measurements bear it out. A picture that's partway between two maps has no label.
-- Only tested: each sentence of a map's chapter is read off the page and measured on that map, as is the ending's sentence about Mercator's angles. A new or reworded one fails until it's given a measurement in story/chapters.tests. Whether a measurement captures its sentence is left to whoever writes it, and the history isn't checked.
+- **A map says "Breaks at the edge" only when the string really crosses its edge.**
+- **Changing the maps' middle never moves a pin on the globe or changes the string's length.**
+- **With the middle back at 0°, every map and reading is just as it was.**
+- The string goes as a bird flies, over land too. Its ends stay within 85° of the equator and just short of the true 180°, whatever the middle is.
+- A string keeps its true route near a pole, so it really does run along the top or the bottom of some maps. It goes right over the pole if its pins' meridians are opposite to within 0.01°, as "180°" and 0° are, and the pins aren't at opposite places. **It then runs unbroken from one pin's meridian to the other's, whatever the middle,** though it still runs off Mercator.
+- A press picks up the pin that looks nearest. A port catches a pin that's dragged near it, but not one that's moved by a slider.
+- The readings, the rulers and dragging go by the maps as they're drawn, and printed longitudes stay the true ones. A reload brings the middle back to 0°.
+- "Center on the string" moves the maps at once. Between opposite places it goes by the string that's drawn, which sets off east.
+- When the middle puts a pin exactly on the maps' edge, it's drawn on the side that its string is on, so the string doesn't break there. A port's name is nudged inward at a map's side.
 
-Page tests also read the figures and the drawn paths back, and compare them with answers that were worked out separately.
+### Keys, fingers and small screens
+
+- The drawing board, the buttons, the lists and the sliders all work from the keyboard. The story's globe stops when it has the focus, and the left and right arrows turn it.
+- A slider goes to a finger once that slides sideways or lifts, and not as it lands.
+- From 320 pixels wide up, a map's card keeps room for its longest reading, so a short one leaves some blank. If a wider font or a freak figure needs more, the card grows.
+- In a window that's 600 pixels high or less, such as a phone on its side, the advice and the buttons are beside the drawing board. From 568×320 up, all of them are in view together.
 
 ## Known limits
 
@@ -75,38 +89,38 @@ Page tests also read the figures and the drawn paths back, and compare them with
 - Exactly opposite pins may both be hidden on the globe.
 - A very long ruler can be about 15 km out.
 - Undo doesn't outlast a reload, though the advice may suggest it.
+- On a narrow upright phone, the board can shift a little when the 600th corner is added. It moves 10 pixels at 320×568.
 
-## What the owner has settled
+## What is proved, and what is only tested
 
-- One saved drawing is enough.
-- A string over a pole keeps its true route.
-- No shape larger than these lands is wanted.
-- A coast's length has no limit.
-- The choices below about lifting, turning and comparing all stand, and "runs off the map" may hide "split".
+A proof covers every input, and a test covers only those that it tries. The proofs here are about what the page works out. It's only tested that the page draws and prints those answers, and that each control asks for the right thing. The page's tests read the figures and the paths back, and compare them with answers that were worked out separately.
 
-## What was decided where the brief is silent
+**Moving the island.** It's proved that no drag, canceled drag, slider or voyage changes the island's outline, its true area or its number of corners, and that one formula places every corner of the mainland and the isles. It's only tested that the area was measured correctly, that the formula keeps distances, that Turn goes clockwise and leaves the island in its place, and that a lifted land lies on its original.
 
-- The world is the size of the Earth. All six maps start from a globe of one size, and an island's apparent area is measured at that globe's scale. So it can be under ×1, as in the middle of the Winkel tripel.
-- Mercator is cut off at 85°. The part of an island that runs off it still counts, and an island over a pole is ×∞. Its close-up then stops about ten meters from the pole.
-- An island keeps its turn from north as it moves, and passes over land. So if it's pulled off a pole by its far side, it swings round. And a spot that's far to the east or west of its balance point can't reach a pole, so it follows the pointer as nearly as it can.
-- Lifting a land ends any drag or voyage, so that it lies on its original. Any other island takes the last one's place and carries on, and if that was on its way home, it makes for its own. The Turn slider ends a voyage, as the other sliders do.
-- A voyage waits while a map or the globe is pressed. A tap or a drag then ends it, and a touch that scrolls or is interrupted lets it go on. A swipe that starts on the island is a drag.
-- A slider goes to a finger once that slides sideways or lifts, and not as it lands.
-- A press on the sea calls the island over only if it's further out than every corner, isles included. A nearer one holds the island by that spot.
-- A land is "split" only when the edge cuts one of its coasts. If the edge passes between the mainland and an isle, the close-up still brings them together.
-- From 320 wide up, a card keeps room for its longest reading, so a short one leaves some blank. If a wider font or a freak figure needs more, the card grows.
-- A share that rounds to 10.0% reads "10%". "The copy" is in the list only while there is one.
-- A drawn island needs 3 to 600 corners and 100,000 km², and its coast can't cross itself. Small loops, such as a hand's overshoot, are cut off as it's drawn, unless they'd take over a quarter of its corners or a twentieth of its land.
-- In a window that's 600 pixels high or less, such as a phone on its side, the advice and the buttons are beside the drawing board. From 568×320 up, all of them are in view together.
-- One drawn island is kept, and the dialog says when a launch will replace it. Tabs share it and the sketch.
-- The string goes as a bird flies, over land too, and its ends stay within 85° of the equator and just short of the true 180°, whatever the middle is. One that passes close to a pole really does run along the top or the bottom of some maps.
-- A string goes right over a pole if its pins' meridians are opposite to within 0.01°, and the pins aren't at opposite places. So one from "180°" to 0° counts.
-- When the middle puts a pin exactly on the maps' edge, it's drawn on the side that its string is on, so the string doesn't break there. A port's name is nudged inward at a map's side.
-- "Center on the string" moves the maps at once. Between opposite places it goes by the string that's drawn, which sets off east.
-- A press picks up the pin that looks nearest. A port catches a pin that's dragged near it, but not one that's moved by a slider.
+**Scrolling.** A browser tells the page that a touch was only a scroll by canceling it. It's proved that a press, a drag or a cancel never ends or changes a voyage, and never turns the island. It's also proved that letting go does end the voyage, and that a cancel puts back an island that has only been dragged since the press. It's only tested that a voyage waits and then goes on to its end, and that a swipe from a slider leaves that slider alone. Those tests scroll from each map, the globe and each of the island's sliders, with Chromium's emulated touch.
+
+**Comparing.** It's proved that no drag, canceled drag, slider or voyage changes the copy or the land that the island is compared with. It's also proved that the true share depends only on that and on the island's outline, and that a map labeled "Keeps areas" is given that very number. It's only tested that this is the right figure, and that measuring on those maps gives the same to one part in 10,000. The other maps' shares, every "×" figure and the story's bars are only tested too.
+
+**Splitting at the edge.** A coast or a string is traced as points of longitude and latitude, split into pieces, and then drawn. These things are proved of the splitting:
+
+- Every piece stays between the map's two sides, and no step in it covers more than 3° of longitude or of latitude. Traced points are joined the short way round, with no detour.
+- A line loses nothing and gains nothing. It breaks only at the edge, and goes on from the same latitude on the other side.
+- A filled shape's pieces have all of its coast just once, add only the cut along the edge, and each end where they began. A coast that circles a pole is first closed by way of the pole that it comes nearer to.
+
+That pole is the right one only if the shape is well within a hemisphere, and it's only tested that the lands and the drawing board are. The tracing and the drawing are only tested too. The tests look for streaks and misplaced ink all through the story, in lifted lands at many places and turns, and at all 361 middles. They find an island's ink within about 3% of its printed size from pole to pole.
+
+**The string.** It's proved that setting or centering the middle leaves the pins, the length, the Ruler switch and any drag as they were, and that the middle becomes exactly the number that it's set to. It's also proved that moving a pin, or picking a port or a route, leaves the middle alone. It's only tested that centering finds the right longitude, that the maps, the rulers and a drag go by the middle, and that all is as it was back at 0°. Which way the string is traced, and whether a map says that it breaks, are tested against a model that goes by the pins' meridians.
+
+**The world.** Nothing is proved about its coasts. They come from a fixed seed, so the tests try every side against the others, and find each land's ink on Gall–Peters within 0.05% of its true area. It's only tested that moving the island leaves them as they were.
+
+**The labels and the story.** Nothing is proved about these either. The tests measure each projection at every 5°, and require a label exactly when the measurements bear it out. They also measure each sentence of a map's chapter on that map, and the ending's sentence about Mercator. A new or reworded sentence fails until it's given a measurement in story/chapters.tests. Nothing checks that a measurement captures its sentence, and nothing checks the history.
+
+**Which control may do what.** The compiler checks that only the islands' buttons, the drawing dialog and the story's button can choose another island, and that only the dialog can save one. It checks that only the controls for comparing can leave a copy, that only they and the story's button can pick what to compare with, and that only the middle's slider and button can set the middle. A new function in island/state.stet, island/comparison.stet or string/state.stet could get round these checks. They and the proofs about the controls rely on Stet's experimental model of a page.
 
 ## The code
 
 In site/src, geometry/ has the sphere, the projections and the splitting (seam.stet). world/ has the continents, and drawing/ turns shapes into SVG. story/, island/ and string/ are the page's three parts, and the last two share the layout, the sliders and the dragging in bench/.
 
-It uses Stet's look, icons, widgets/dialog and extra/undo. Its short lists and its sliders are the browser's own. It leaves out extra/zoomable and extra/gestures, since they pan and zoom a picture, and here a drag moves something on a map that has to stay whole. There's no table, as each figure is printed beside its own map.
+Tests are beside the code that they check. A helper that one file of tests uses stays in that file, and one that several use goes in testing/. There, browser.tests opens the page and points at its maps, island_page.tests and string_page.tests work the two experiments, drawn.tests measures paths, and samples.tests has inputs for the tests that open no page.
+
+The page uses Stet's look, icons, widgets/dialog and extra/undo. Its short lists and its sliders are the browser's own. It leaves out extra/zoomable and extra/gestures, since they pan and zoom a picture, and here a drag moves something on a map that has to stay whole. There's no table, as each figure is printed beside its own map.

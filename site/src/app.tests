@@ -1,6 +1,6 @@
 import test_tabs { BrowserTab, css, open_tab, wait }
 import ./testing/browser { holds, open_page, pad_of }
-import ./testing/island_page { position }
+import ./testing/island_page { facts, open_for_sailing, position }
 import ./testing/string_page { length }
 
 with test_tabs
@@ -38,6 +38,21 @@ test "on a phone, a map that's enlarged stays in view" {
   wait(100ms)
   box = tab.bounding_box(css("#island .polar"))
   expect box.width > 350.0 and box.y > -1.0 and box.y + box.height < 701.0
+}
+
+test "the README's example runs as shown" {
+  tab = open_for_sailing()
+  tab.click(css("nav a", text: "Slide an island"))
+  tab.click("Square")
+  expect facts(tab) == ["5.56 million km²", "4"]
+  tab.click("North")
+  wait(6s)
+  expect position(tab) == "60° N, 28° W" and facts(tab) == ["5.56 million km²", "4"]
+  expect tab.texts(css(".apparent"))[1..4] == [
+    "×4.33 looks like 24.1 million km²",
+    "×1.00 looks like 5.56 million km²",
+    "×1.00 looks like 5.56 million km²",
+  ]
 }
 
 test "a right-click on a map moves neither the island nor a pin" {
