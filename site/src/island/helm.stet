@@ -163,7 +163,8 @@ fn grip_at(place: Place) -> Grip {
 fn carry_to(place: Place) {
   claim identical(state.current.outline, old state.current.outline)
   claim identical(state.current.turn, old state.current.turn)
-  claim identical(comparison.other, old comparison.other) and identical(@voyage, old @voyage)
+  claim identical(comparison.other, old comparison.other)
+  claim identical(@voyage, old @voyage)
   claim identical(@grip?.spot, old @grip?.spot) and identical(@grip?.before, old @grip?.before)
 
   held = @grip else return

@@ -1,7 +1,7 @@
 import math
 import ../drawing/paths
 import ../geometry/figure
-import ../geometry/sphere { Frame, Place, Vector }
+import ../geometry/sphere { Frame, Place }
 import ../testing/drawn { cast, is_inked, longest_side, read_path }
 import ../testing/samples { AnyPlace, AnyTurn, atlas }
 import ./island { Island }
